@@ -1,0 +1,58 @@
+// Units of volume, such as `m3`, and of flow, such as `L/s`.
+import ./ratio { Ratio }
+
+// Each size is exact, by the unit's legal definition.
+pub table Volume  | symbol: Str | picolitres: Int {
+  litre           | "L"         | 1_000_000_000_000
+  kilolitre       | "kL"        | 1_000_000_000_000_000
+  megalitre       | "ML"        | 1_000_000_000_000_000_000
+  cubic_metre     | "m3"        | 1_000_000_000_000_000
+  cubic_foot      | "ft3"       | 28_316_846_592_000
+  us_gallon       | "gal"       | 3_785_411_784_000
+  imperial_gallon | "impgal"    | 4_546_090_000_000
+}
+
+pub table Period | symbol: Str | seconds: Int {
+  second         | "s"         | 1
+  minute         | "min"       | 60
+  hour           | "h"         | 3600
+  day            | "d"         | 86_400
+}
+
+pub data Unit { volume: Volume, per: Period? = none }
+
+pub Unit is Shown {
+  fn text(self) -> Text {
+    if @per is some(period) { "{@volume.symbol}/{period.symbol}" } else { "{@volume.symbol}" }
+  }
+}
+
+pub fn Unit.parse(text: Str) -> Unit? {
+  (before_slash, after_slash) = text.cut('/')
+  volume = try Volume.all.first_where(volume => volume.symbol == before_slash.replace("³", "3"))
+  period_symbol = after_slash else return Unit { volume }
+  Unit { volume, per: try Period.all.first_where(period => period.symbol == period_symbol) }
+}
+
+pub fn Unit.is_flow(self) -> Bool { @per is not none }
+
+// Returns what to multiply an amount by to have it in `target`, or none if one of the two units is
+// a volume and the other is a flow.
+pub fn Unit.factor_to(self, target: Unit) -> Ratio? {
+  if @is_flow() != target.is_flow() { return none }
+  @size().divided_by(target.size()) else panic("no unit has a size of zero")
+}
+
+// In picolitres, or picolitres a second.
+fn Unit.size(self) -> Ratio {
+  volume = Ratio(@volume.picolitres)
+  period = @per else return volume
+  volume.divided_by(Ratio(period.seconds)) else panic("no period is empty")
+}
+
+// Says which units there are, for someone who has named another.
+pub fn choices() -> Text {
+  volumes = Volume.all.map(volume => volume.symbol).join(", ")
+  periods = Period.all.map(period => "/{period.symbol}").join(", ")
+  "the volumes are {volumes}, and a flow adds one of {periods}"
+}
