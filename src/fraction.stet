@@ -1,24 +1,64 @@
 // Fractions as a textbook defines them, for claims to use. They're never reduced, so compare them
 // with `equals`. None of this is built into the program.
+//
+// The operations are opaque, since multiplying out a long chain of them overwhelms the prover.
+// Proofs take small steps instead, with the lemmas below.
 
 pub spec data Fraction { top: Int, bottom: Int } where bottom > 0
 
 pub spec fn whole(number: Int) -> Fraction { Fraction { top: number, bottom: 1 } }
 
 pub spec fn Fraction.plus(self, other: Fraction) -> Fraction {
+  opaque
   Fraction { top: @top * other.bottom + other.top * @bottom, bottom: @bottom * other.bottom }
 }
 
 pub spec fn Fraction.times(self, other: Fraction) -> Fraction {
+  opaque
   Fraction { top: @top * other.top, bottom: @bottom * other.bottom }
 }
 
 pub spec fn Fraction.squared(self) -> Fraction { @times(self) }
 
 pub spec fn Fraction.equals(self, other: Fraction) -> Bool {
+  opaque
   @top * other.bottom == other.top * @bottom
 }
 
 pub spec fn Fraction.exceeds(self, other: Fraction) -> Bool {
   @top * other.bottom > other.top * @bottom
+}
+
+pub proof fn equals_is_transitive(a: Fraction, b: Fraction, c: Fraction) {
+  require a.equals(b), b.equals(c)
+  claim a.equals(c)
+}
+
+pub proof fn equal_sums(a: Fraction, b: Fraction, c: Fraction, d: Fraction) {
+  require a.equals(c), b.equals(d)
+  claim a.plus(b).equals(c.plus(d))
+}
+
+pub proof fn equal_products(a: Fraction, b: Fraction, c: Fraction, d: Fraction) {
+  require a.equals(c), b.equals(d)
+  claim a.times(b).equals(c.times(d))
+}
+
+pub proof fn sums_regroup(a: Fraction, b: Fraction, c: Fraction) {
+  claim a.plus(b).plus(c) == a.plus(b.plus(c))
+  claim a.plus(b).plus(c) == a.plus(c).plus(b)
+}
+
+pub proof fn products_regroup(a: Fraction, b: Fraction, c: Fraction) {
+  claim a.times(b).times(c) == a.times(b.times(c))
+}
+
+pub proof fn distributes(a: Fraction, b: Fraction, c: Fraction) {
+  claim a.times(b.plus(c)).equals(a.times(b).plus(a.times(c)))
+  claim a.plus(b).times(c).equals(a.times(c).plus(b.times(c)))
+}
+
+pub proof fn substitute(a: Fraction, b: Fraction, extra: Fraction, total: Fraction) {
+  require a.equals(b), extra.plus(b).equals(total)
+  claim extra.plus(a).equals(total)
 }
