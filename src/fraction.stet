@@ -62,3 +62,23 @@ pub proof fn substitute(a: Fraction, b: Fraction, extra: Fraction, total: Fracti
   require a.equals(b), extra.plus(b).equals(total)
   claim extra.plus(a).equals(total)
 }
+
+pub proof fn comparisons_chain(a: Fraction, b: Fraction, c: Fraction) {
+  claim if a.exceeds(b) and not c.exceeds(b) { a.exceeds(c) }
+}
+
+pub proof fn scaling_keeps_comparison(factor: Fraction, a: Fraction, b: Fraction) {
+  require factor.top >= 0, not a.exceeds(b)
+  claim not factor.times(a).exceeds(factor.times(b))
+}
+
+pub proof fn squaring_keeps_comparison(a: Fraction, b: Fraction) {
+  require a.top >= 0, b.top >= 0
+  claim a.squared().exceeds(b.squared()) == a.exceeds(b)
+}
+
+pub proof fn square_of_product(a: Fraction, b: Fraction) {
+  claim a.times(b).squared() == a.squared().times(b.squared())
+  claim a.squared().top >= 0
+  claim if a.top >= 0 and b.top >= 0 { a.times(b).top >= 0 }
+}

@@ -1,0 +1,32 @@
+import ./network { Meter }
+import ./units { Unit }
+
+fn term(coefficient: Int, reading: Int, uncertainty: Int) -> Term {
+  unit = Unit { volume: :cubic_metre }
+  meter = Meter { name: "meter", reading: Ratio(reading), uncertainty: Ratio(uncertainty), unit }
+  Term { meter, coefficient: Ratio(coefficient) }
+}
+
+fn verdict_at_two_sigma(value: Int, variance: Int) -> Verdict {
+  Estimate { value: Ratio(value), variance: Ratio(variance) }.verdict(Ratio(2))
+}
+
+test "contributions add in quadrature, whatever their signs" {
+  expect Estimate.of([term(1, 100, 3), term(-2, 40, 2)])
+    == Estimate { value: Ratio(20), variance: Ratio(25) }
+}
+
+test "a meter that has canceled adds nothing" {
+  expect Estimate.of([term(1, 100, 3), term(0, 5000, 900)]) == Estimate.of([term(1, 100, 3)])
+}
+
+test "a tie isn't significant" {
+  expect verdict_at_two_sigma(each(-10, 0, 10), 25) == :not_significant
+  expect verdict_at_two_sigma(11, 25) == :loss
+  expect verdict_at_two_sigma(-11, 25) == :gain
+}
+
+test "with no uncertainty, any loss is flagged, but an even balance isn't" {
+  expect verdict_at_two_sigma(1, 0) == :loss
+  expect verdict_at_two_sigma(0, 0) == :not_significant
+}
