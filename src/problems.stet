@@ -1,0 +1,42 @@
+// Mistakes in the analyst's file, and how they're shown.
+import printf
+import unicode
+
+// A piece of one line. `start` and `end` are byte offsets in the file. `line` and `column` count
+// from 1, and `column` counts characters.
+pub data Span { start: Size, end: Size, line: Int, column: Int } where start <= end
+
+pub data Problem { span: Span, message: Text }
+
+// A generated file may have one enormous line, so an excerpt has only this much on each side.
+const context_bytes = 100
+
+// Says where the problem is and what it is, and then underlines it in its line of `source`.
+pub fn Problem.describe(self, file_name: Str, source: Str) -> Text {
+  before = printable(line_before(source[..@span.start]))
+  marked = printable(source[@span.start..@span.end])
+  after = printable(line_after(source[@span.end..]))
+  margin = " ".repeat("{@span.line}".size)
+  indent = " ".repeat(unicode.display_width(before))
+  underline = "^".repeat(max(unicode.display_width(marked), 1))
+  """
+    {printable(file_name)}:{@span.line}:{@span.column}: error: {printable(@message)}
+      {@span.line} | {before}{marked}{after}
+      {margin} | {indent}{underline}
+    """
+}
+
+fn line_before(text: Str) -> Text {
+  nearby = text.last_bytes(context_bytes)
+  if nearby.find_last('\n') is some(at) { return nearby[at + 1..] }
+  if nearby.size < text.size { "…{nearby}" } else { nearby }
+}
+
+fn line_after(text: Str) -> Text {
+  nearby = text.first_bytes(context_bytes)
+  if nearby.find('\n') is some(at) { return nearby[..at].trim_end() }
+  if nearby.size < text.size { "{nearby}…" } else { nearby }
+}
+
+// A tab becomes a space, so that the underline is in the right place on any terminal.
+fn printable(text: Str) -> Text { printf.replace_control_chars(text.replace("\t", " ")) }
