@@ -1,0 +1,91 @@
+// Splits a file into tokens. It never fails: the parser complains about whatever doesn't belong.
+import scan
+import unicode
+import ./problems { Span }
+
+pub type Keyword = meter | formula | balance | threshold
+
+pub type Kind =
+  | keyword(Keyword)  // one that begins a statement
+  | conversion        // `as`
+  | word
+  | number
+  | plus_minus
+  | plus
+  | minus
+  | star
+  | slash
+  | open
+  | close
+  | equals
+  | percent
+  | question
+  | unknown
+
+pub data Token { kind: Kind, text: Str, span: Span }
+
+const number_bytes = ascii_set("0123456789.")
+const line_ends = ascii_set("\r\n")
+
+pub fn tokenize(source: Str) -> List<Token> {
+  var input = scan.new(source), tokens = List<Token>(), line = 1, column = 1
+  while not input.is_at_end() {
+    start = input.offset()
+    found = read_token(edit input)
+    text = source[start..input.offset()]
+    if found is some(kind) {
+      tokens.push(Token { kind, text, span: Span { start, end: input.offset(), line, column } })
+    }
+
+    if text == "\n" {
+      line += 1
+      column = 1
+    } else {
+      column += text.char_count()
+    }
+  }
+
+  tokens
+}
+
+// Consumes a token, or else returns none after consuming a comment or one blank character.
+fn read_token(edit input: scan.Scanner) -> Kind? {
+  if input.eat("+-") or input.eat("+/-") { return :plus_minus }
+  first = try input.next()
+  if first.is_space() { return none }
+  if first == '#' {
+    _ = input.eat_until_one_of(line_ends)
+    return none
+  }
+
+  if first is '0'..='9' | '.' {
+    input.skip_while(number_bytes)
+    return :number
+  }
+
+  if not begins_word(first) { return symbol_kind(first) }
+  word = "{first}{input.eat_chars_while(continues_word)}"
+  if Keyword.from_name(word) is some(keyword) { return :keyword(keyword) }
+  if word == "as" { :conversion } else { :word }
+}
+
+fn begins_word(c: Char) -> Bool { unicode.is_letter(c) or c == '_' }
+
+// Many scripts write accents or vowels as marks of their own. The ³ is for `m³`.
+fn continues_word(c: Char) -> Bool {
+  begins_word(c) or unicode.is_digit(c) or c == '³' or unicode.category(c).label.starts_with("M")
+}
+
+table symbol_kind(c: Char) -> Kind {
+  '±'  => :plus_minus
+  '+'  => :plus
+  '-'  => :minus
+  '*'  => :star
+  '/'  => :slash
+  '('  => :open
+  ')'  => :close
+  '='  => :equals
+  '%'  => :percent
+  '?'  => :question
+  else => :unknown
+}

@@ -1,0 +1,39 @@
+fn kinds(source: Str) -> List<Kind> { tokenize(source).map(token => token.kind) }
+
+test "a meter's declaration" {
+  expect kinds("meter in_2 = 12.5m³/h {each("±", "+-", "+/-")} 2% # ± 3") == [
+    :keyword(:meter),
+    :word,
+    :equals,
+    :number,
+    :word,
+    :slash,
+    :word,
+    :plus_minus,
+    :number,
+    :percent,
+  ]
+}
+
+test "a formula" {
+  expect kinds("(a+ -b)*2 as L$")
+    == [:open, :word, :plus, :minus, :word, :close, :star, :number, :conversion, :word, :unknown]
+}
+
+test "a name may be in any script, and may begin with a keyword" {
+  expect kinds(each("süd", "北区", "पानी", "meters", "ash")) == [:word]
+}
+
+test "columns count characters, and lines skip comments" {
+  expect tokenize("é ± b # c\r\n\n  d")
+      .map(token => (token.text, token.span.line, token.span.column))
+    == [("é", 1, 1), ("±", 1, 3), ("b", 1, 5), ("d", 3, 3)]
+}
+
+test "each token's span agrees with its place in the text" (source: Text) {
+  for token in tokenize(source) {
+    expect source[token.span.start..token.span.end] == token.text
+    expect scan.position(source, token.span.start)
+      == scan.Position { line: token.span.line, column: token.span.column }
+  }
+}
