@@ -8,6 +8,14 @@ pub data Span { start: Size, end: Size, line: Int, column: Int } where start <= 
 
 pub data Problem { span: Span, message: Text }
 
+// Why a file has no report, in the order of the file.
+pub type Problems { pub readonly list: List<Problem> }
+
+pub fn Problems.new(take list: List<Problem>) -> Problems {
+  list.sort_by(problem => problem.span.start)
+  Problems { list }
+}
+
 // A generated file may have one enormous line, so an excerpt has only this much on each side.
 const context_bytes = 100
 

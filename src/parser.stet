@@ -1,0 +1,112 @@
+// Parses a file's statements. Each begins with a keyword at the start of a line, and runs on until
+// the next one, so a long formula needs no continuation marks.
+import ./cursor { Cursor }
+import ./expression
+import ./lexer { Token }
+import ./network { Meter }
+import ./problems { Problem, Problems }
+import ./ratio { Ratio }
+import ./syntax { Body, Definition, Formula, Script, Threshold }
+import ./units { Unit }
+
+const new_statement = "a new statement on a line of its own"
+
+// Fails with the first problem in each statement that has one.
+pub fn parse(source: Str) -> Script {
+  tokens = lexer.tokenize(source)
+  var script = Script {}, found = List<Problem>(), start = 0
+  for end in 1..=tokens.size {
+    if end < tokens.size and not begins_statement(tokens[end], tokens[end - 1]) { continue }
+    read_statement(tokens[start..end], edit script) catch problem { found.push(problem) }
+    start = end
+  }
+
+  if not found.is_empty() { fail Problems(found) }
+  script
+}
+
+fn begins_statement(token: Token, previous: Token) -> Bool {
+  token.kind is :keyword(_) and token.span.line > previous.span.line
+}
+
+fn read_statement(tokens: [Token], edit script: Script) {
+  :keyword(keyword) = tokens[0].kind else fail Problem {
+    span: tokens[0].span,
+    message: "a statement begins with `meter`, `formula`, `balance` or `threshold`",
+  }
+
+  var input = Cursor(tokens)
+  match keyword {
+    :meter => script.definitions.push(read_meter(edit input))
+    :formula => script.definitions.push(read_formula(edit input, is_balance: false))
+    :balance => script.definitions.push(read_formula(edit input, is_balance: true))
+    :threshold => script.thresholds.push(read_threshold(edit input))
+  }
+}
+
+// threshold 2
+fn read_threshold(edit input: Cursor) -> Threshold {
+  multiple = input.read_number("a multiple of the uncertainty, such as 2")
+  input.read_end(new_statement)
+  Threshold { multiple, span: input.last_span() }
+}
+
+// balance north = inlet - homes
+fn read_formula(edit input: Cursor, is_balance: Bool) -> Definition {
+  name = input.read(:word, "a name")
+  span = input.last_span()
+  _ = input.read(:equals, "`=`")
+  Definition {
+    name,
+    span,
+    body: :formula(Formula { is_balance, steps: expression.parse(edit input) }),
+  }
+}
+
+// meter inlet = 1250 m3 ± 2%
+fn read_meter(edit input: Cursor) -> Definition {
+  name = input.read(:word, "a name")
+  span = input.last_span()
+  if input.peek() is not none { _ = input.read(:equals, "`=`") }
+  Definition { name, span, body: read_measurement(edit input, name) }
+}
+
+// A missing reading isn't a mistake of syntax. It's left for the checker, so that the analyst hears
+// of it along with any problems in the formulas.
+fn read_measurement(edit input: Cursor, name: Str) -> Body {
+  if input.peek()?.kind is none | some(:question | :word | :plus_minus) {
+    return :missing_reading(input.next_span())
+  }
+
+  is_negative = input.eat(:minus)
+  amount = input.read_number("a reading")
+  unit = input.read_unit("a unit, such as m3")
+  _ = input.read(:plus_minus, "an uncertainty, such as `+- 2%`")
+  uncertainty = read_uncertainty(edit input, amount, unit)
+  input.read_end(new_statement)
+  :meter(Meter {
+    name,
+    reading: if is_negative { amount.negated() } else { amount },
+    uncertainty,
+    unit,
+  })
+}
+
+// A bare number is refused, since it could mean either an amount or a percentage.
+fn read_uncertainty(edit input: Cursor, amount: Ratio, unit: Unit) -> Ratio {
+  number = input.read_number("an uncertainty of 0 or more")
+  if input.eat(:percent) {
+    return amount.times(number).divided_by(Ratio(100)) else panic("100 isn't zero")
+  }
+
+  span = input.next_span()
+  its_unit = input.read_unit("`%` or `{unit}`")
+  if its_unit != unit {
+    fail Problem {
+      span,
+      message: "mismatched units: the reading is in {unit}, but its uncertainty is in {its_unit}",
+    }
+  }
+
+  number
+}

@@ -1,0 +1,66 @@
+fn body_of(source: Str) -> Body { parse(source).definitions[0].body }
+
+fn refusals(source: Str) -> List<Text> {
+  _ = parse(source) catch problems {
+    return problems.list.map(each => "{each.span.line}:{each.span.column}: {each.message}")
+  }
+
+  []
+}
+
+test "an uncertainty is an amount or a percentage" {
+  unit = Unit { volume: :litre, per: :second }
+  expect body_of("meter a = 250 L/s ± {each("5 L/s", "2%", "2.0 %")}")
+    == :meter(Meter { name: "a", reading: Ratio(250), uncertainty: Ratio(5), unit })
+}
+
+test "a meter that ran backward still has a positive uncertainty" {
+  expect body_of("meter a = -50 m3 +- 2%") is :meter(meter)
+    and (meter.reading, meter.uncertainty) == (Ratio(-50), Ratio(1))
+}
+
+test "a reading may be missing in several ways" {
+  rest = each("", " =", " = ?", " = ? m3 ± 2%", " = m3 ± 2%", " = ± 2%", " = NaN m3 ± 2%")
+  expect body_of("meter a{rest}\nthreshold 2") is :missing_reading(span) and span.line == 1
+}
+
+test "a statement runs on until the next keyword" {
+  script = parse("balance a = b  # in\n\n  - c\nformula d = a\n  threshold 1.5")
+  expect script.definitions.map(definition => definition.name) == ["a", "d"]
+  expect script.definitions[0].body is :formula(first)
+    and first.is_balance
+    and first.steps.size == 3
+  expect script.definitions[1].body is :formula(second) and not second.is_balance
+  expect script.thresholds[0].multiple == Ratio.parse("1.5")
+}
+
+expect parse("# Nothing here.\n") == Script {}
+
+test "each bad statement is reported" {
+  source = """
+    metre a = 1 m3 ± 1%
+    meter b = 1 m3
+    meter c = 1 ± 1%
+    meter d = 1 m3 ± 2
+    meter e = 1 m3 ± -2%
+    meter f = 1 m3 ± 5 L
+    meter g = 1,250 m3 ± 1%
+    meter balance = 1 m3 ± 1%
+    meter h = 1 m3 ± 1% meter i = 1 m3 ± 1%
+    balance j b - c
+    threshold -2
+    """
+  expect refusals(source) == [
+    "1:1: a statement begins with `meter`, `formula`, `balance` or `threshold`",
+    "2:15: expected an uncertainty, such as `+- 2%`, but found the end of the statement",
+    "3:13: expected a unit, such as m3, but found `±`",
+    "4:19: expected `%` or `m3`, but found the end of the statement",
+    "5:18: expected an uncertainty of 0 or more, but found `-`",
+    "6:20: mismatched units: the reading is in m3, but its uncertainty is in L",
+    "7:12: expected a unit, such as m3, but found `,`",
+    "8:7: expected a name, but found the keyword `balance`",
+    "9:21: expected a new statement on a line of its own, but found the keyword `meter`",
+    "10:11: expected `=`, but found `b`",
+    "11:11: expected a multiple of the uncertainty, such as 2, but found `-`",
+  ]
+}
