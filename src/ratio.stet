@@ -5,7 +5,7 @@ import system
 import ./fraction { Fraction, whole }
 
 // Every function here returns lowest terms, so `==` compares values.
-pub type Ratio { top: Integer, bottom: Integer }
+pub type Ratio { pub readonly top: Integer, pub readonly bottom: Integer }
   claim @bottom.value() > 0
 
 pub spec fn Ratio.exact(self) -> Fraction {
