@@ -24,7 +24,7 @@ pub fn Model.terms(self, balance: Balance) -> List<Term> {
 const start_of_file = Span { start: 0, end: 0, line: 1, column: 1 }
 
 // `chosen_multiple` overrides the file's threshold.
-pub fn check(source: Str, chosen_multiple: Ratio? = none) -> Model {
+pub fn check(source: Str, take chosen_multiple: Ratio? = none) -> Model {
   script = parser.parse(source)
   var found = missing_readings(script.definitions), network = Network()
   known = build_all(script.definitions, edit network, edit found)
