@@ -10,10 +10,13 @@ import ./report
 // Computes water balances from uncertain meter readings, and flags significant losses.
 data Options {
   file: cli.FileOrDash?,  // the meters and formulas (standard input if left out)
-  threshold: Multiple?,   // flag losses above K times their uncertainty, whatever the file says
+  threshold: Multiple?,  // flag losses above K times their uncertainty, whatever the file says
+  explain: Bool,  // list each balance's meters with their net coefficients, and those that cancel
 }
 
-Options is cli.Cli { file as "FILE", threshold as "-t --threshold K" }
+Options is cli.Cli {
+  file as "FILE", threshold as "-t --threshold K", explain as "-e --explain"
+}
 
 type Multiple { ratio: Ratio }
 
@@ -37,6 +40,15 @@ fn read_source(file: cli.FileOrDash?) -> Text {
   input.read_all().utf8_lossy().trim_prefix("\u{feff}")
 }
 
+fn print_report(model: checker.Model, should_explain: Bool) {
+  io.with_stdout(print => {
+    print(report.summary(model))
+    if should_explain {
+      for balance in model.balances { print(report.explanation(model, balance)) }
+    }
+  })
+}
+
 fn main() -> u8 {
   // No balance is printed unless the whole file has passed its checks.
   claim before io.with_stdout(_) { checker.check returned _ }
@@ -52,7 +64,7 @@ fn main() -> u8 {
     return invalid_file
   }
 
-  io.with_stdout(print => print(report.summary(model))) catch e {
+  print_report(model, options.explain) catch e {
     return io.report(output_lost, "waterbalance: the report is incomplete: {e}")
   }
 

@@ -30,6 +30,28 @@ test "a loss that neither district shows is found once their shared meter cancel
   })
 }
 
+test "--explain lists the net coefficients, and the meters that cancel" with scenarios {
+  town_explained = """
+
+    town, in m3:
+      meter        coefficient  reading  uncertainty  unit  contribution
+      works                  1     1250         ± 25  m3         ± 25.00
+      north_homes           -1      560        ± 8.4  m3          ± 8.40
+      south_homes           -1      340        ± 6.8  m3          ± 6.80
+      brewery           -0.001   215000       ± 2150  L           ± 2.15
+      canceled: link
+
+    """
+  with_tool(() => {
+    explained = run_command("town.water --explain").stdout
+    expect explained.starts_with(run_command("town.water").stdout + "\nnorth, in m3:\n")
+    expect explained.ends_with(town_explained)
+
+    all_canceled = run_command("-e -t 2", input: "meter a = 9 L ± 1 L\nbalance b = a - a")
+    expect all_canceled.stdout.ends_with("\nb, in L:\n  canceled: a\n")
+  })
+}
+
 // The uncertainty of `north` is exactly 0.5.
 fn district(inlet: Str) -> Text {
   """

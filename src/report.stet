@@ -2,7 +2,8 @@
 import unicode
 import ./checker { Balance, Model }
 import ./decimals
-import ./estimate { Estimate, Verdict }
+import ./estimate { Estimate, Verdict, squared_contribution }
+import ./network { Term }
 
 table verdict_text(verdict: Verdict) -> Str {
   :loss            => "LOSS"
@@ -39,4 +40,41 @@ fn places_to_show(estimate: Estimate) -> Size {
   decimals.places_for_root(
     if estimate.variance.is_zero() { estimate.value.squared() } else { estimate.variance }
   )
+}
+
+// Shows how a balance comes from its meters, with those that make it most uncertain first.
+pub fn explanation(model: Model, balance: Balance) -> Text {
+  terms = model.terms(balance).sorted_by(term => term.meter.name[..])
+  counted = terms.filter(term => not term.coefficient.is_zero())
+  canceled = terms.filter(term => term.coefficient.is_zero()).map(term => term.meter.name)
+
+  var text = "\n{balance.name}, in {balance.quantity.unit}:\n"
+  if not counted.is_empty() {
+    for line in meter_table(counted).lines() { text.add("  {line}\n") }
+  }
+
+  if not canceled.is_empty() { text.add("  canceled: {canceled.join(", ")}\n") }
+  text
+}
+
+fn meter_table(terms: [Term]) -> Text {
+  places = places_to_show(Estimate.of(terms))
+  var ranked = terms.map(term => (term, squared_contribution(term)))
+  ranked.sort_with((a, b) => a.1.exceeds(b.1))
+
+  var rows: List<List<Text>> = [
+    ["meter", "coefficient", "reading", "uncertainty", "unit", "contribution"],
+  ]
+  for (term, square) in ranked {
+    rows.push([
+      term.meter.name,
+      decimals.exact(term.coefficient),
+      decimals.exact(term.meter.reading),
+      "± {decimals.exact(term.meter.uncertainty)}",
+      "{term.meter.unit}",
+      "± {decimals.fixed_root(square, places)}",
+    ])
+  }
+
+  unicode.format_table(rows, [:left, :right, :right, :right, :left, :right])
 }
