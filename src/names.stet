@@ -21,11 +21,16 @@ pub fn dependency_order(definitions: [Definition], edit problems: List<Problem>)
   }
 
   components = uses.strongly_connected_components()
+
+  // A cycle stays within its component. Searching any further for each would take quadratic time.
+  labels = components.labels
+  circular_uses = uses.filter_edges((user, edge) => labels[user] == labels[edge.target])
+
   var order = List<Int>()
   for members in components.to_lists() {
     first = members.min() else panic("a component is empty")
     if uses.is_on_cycle(components, first) {
-      problems.push(circular(definitions, uses, first))
+      problems.push(circular(definitions, circular_uses, first))
     } else if positions[definitions[first].name] == first {
       order.push(first)
     }

@@ -1,0 +1,48 @@
+#!/bin/sh
+# Runs the built program, $PROGRAM, on files that are far deeper and wider than a real network's.
+set -eu
+
+expect_row() {
+  row=$(sed -n 2p out | tr -s ' ')
+  [ "$row" = "$1" ] || { echo "expected '$1', but got '$row'"; exit 1; }
+}
+
+# 100,000 districts in a row, each loses 1 m3, and each region is the last plus one more district.
+# They're defined last first. Only the two outer meters are left, with errors of 3 and 4.
+awk 'BEGIN {
+  n = 100000
+  print "balance all = region" n
+  for (i = n; i >= 1; i--) {
+    print "formula region" i " = " (i > 1 ? "region" (i - 1) " + " : "") "district" i
+    print "formula district" i " = m" (i - 1) " - m" i
+    print "meter m" i " = " (n - i) " m3 +- " (i == n ? 4 : 50) " m3"
+  }
+  print "meter m0 = " n " m3 +- 3 m3"
+}' > chain.water
+"$PROGRAM" -t 2 chain.water > out
+expect_row 'all 100000.00 ± 5.00 10.00 m3 LOSS'
+
+# a - (a - (a - …)), with 200,000 parentheses.
+awk 'BEGIN {
+  printf "meter a = 7 L +- 4 L\nbalance nested = "
+  for (i = 0; i < 200000; i++) printf "a - ("
+  printf "a"
+  for (i = 0; i < 200000; i++) printf ")"
+}' > nested.water
+"$PROGRAM" -t 2 nested.water > out
+expect_row 'nested 7.00 ± 4.00 8.00 L not significant'
+
+# 20,000 cycles that each use one formula of 50,000 meters.
+awk 'BEGIN {
+  for (i = 0; i < 20000; i++) {
+    print "balance f" i " = wide + g" i "\nformula g" i " = h" i "\nformula h" i " = f" i
+  }
+  for (i = 0; i < 50000; i++) print "meter m" i " = 1 L +- 1%"
+  printf "formula wide ="
+  for (i = 0; i < 50000; i++) printf " + m" i
+}' > cycles.water
+code=0
+"$PROGRAM" -t 2 cycles.water > out 2> err || code=$?
+test "$code" = 1
+test ! -s out
+test "$(grep -c 'error: circular definition' err)" = 20000
