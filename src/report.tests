@@ -1,0 +1,128 @@
+// Compares the report on generated files with a plain model, which calls none of the program's
+// code. It finds a meter's coefficient by evaluating the formula with that meter at 1 and the rest
+// at 0. The factors are few and binary, so its floats hold every coefficient and balance exactly.
+
+type Reading = Int where -5 <= it <= 60
+type Error = Int where 0 <= it <= 12
+data Gauge { reading: Reading, error: Error, is_percentage: Bool, is_in_megalitres: Bool }
+
+table Scaling | before: Str   | after: Str | factor: F64 {
+  unscaled    | ""            | ""         | 1.0
+  negated     | "-"           | ""         | -1.0
+  zeroed      | "0 * "        | ""         | 0.0
+  tripled     | ""            | " * 3"     | 3.0
+  halved      | ""            | " / 2"     | 0.5
+  reduced     | "(1 - 0.25)*" | ""         | 0.75
+}
+
+// A number stands for one of the meters or earlier formulas.
+type Operand = one(u8) | difference(u8, u8)
+data Addend { is_subtracted: Bool, scaling: Scaling, operand: Operand }
+type Sum = List<Addend> where 1 <= it.size <= 3
+type Sums = List<Sum> where 1 <= it.size <= 5
+
+// The definitions are numbered, with the meters first.
+data District { gauges: [Gauge; 3], sums: Sums }
+
+fn District.mention(self, choice: u8, user: Int) -> Text {
+  index = Int(choice) % user
+  if @gauges.get(index)?.is_in_megalitres == true { "x{index} as m3" } else { "x{index}" }
+}
+
+fn District.lines(self) -> List<Text> {
+  var lines = List<Text>()
+  for index, gauge in @gauges {
+    unit = if gauge.is_in_megalitres { "ML" } else { "m3" }
+    error = if gauge.is_percentage { "{gauge.error * 25}%" } else { "{gauge.error} {unit}" }
+    lines.push("meter x{index} = {gauge.reading} {unit} ± {error}")
+  }
+
+  for sum in @sums {
+    index = lines.size
+    var line = "balance x{index} ="
+    for addend in sum {
+      operand = match addend.operand {
+        :one(a) => @mention(a, index)
+        :difference(a, b) => "({@mention(a, index)} - {@mention(b, index)})"
+      }
+
+      sign = if addend.is_subtracted { "-" } else { "+" }
+      line.add(" {sign} {addend.scaling.before}{operand}{addend.scaling.after}")
+    }
+
+    lines.push(line)
+  }
+
+  lines
+}
+
+// Returns every definition's value in m3, if the meters showed these readings.
+fn District.values(self, readings: [F64]) -> List<F64> {
+  var values = List<F64>()
+  for index, gauge in @gauges {
+    values.push(readings[index] * if gauge.is_in_megalitres { 1000.0 } else { 1.0 })
+  }
+
+  for sum in @sums {
+    var total = 0.0
+    for addend in sum {
+      operand = match addend.operand {
+        :one(a) => values[Int(a) % values.size]
+        :difference(a, b) => values[Int(a) % values.size] - values[Int(b) % values.size]
+      }
+
+      total += operand * addend.scaling.factor * if addend.is_subtracted { -1.0 } else { 1.0 }
+    }
+
+    values.push(total)
+  }
+
+  values
+}
+
+fn District.uncertainty(self, index: Int) -> F64 {
+  var squares = 0.0
+  for probed, gauge in @gauges {
+    coefficient = @values(List.filled_by(3, at => if at == probed { 1.0 } else { 0.0 }))[index]
+    error = F64(gauge.error) * if gauge.is_percentage { F64(gauge.reading) / 4.0 } else { 1.0 }
+    squares += (coefficient * error).powi(2)
+  }
+
+  squares.sqrt()
+}
+
+// Whether `text` is `number`, to as many places as it has.
+fn shows(text: Str, number: F64) -> Bool {
+  (_, some(decimals)) = text.cut('.') else return false
+  shown = text.to_float() else return false
+  (shown - number).abs() <= 0.5 / 10.0.powi(decimals.size) + number.abs() * 1e-14
+}
+
+type Halves = Int where 0 <= it <= 6
+
+test "the report agrees with a plain model" (
+  district: District,
+  halves: Halves,
+  is_reversed: Bool,
+) {
+  multiple = F64(halves) / 2.0
+  lines = if is_reversed { district.lines().reversed() } else { district.lines() }
+  printed = summary(checker.check("threshold {multiple}\n{lines.join("\n")}"))
+
+  values = district.values(district.gauges.map(gauge => F64(gauge.reading)))
+  var losses = 0
+  for index in 3..values.size {
+    row = printed.lines().first_where(line => line.starts_with("x{index} ")) else panic("no row")
+    [_, value, "±", uncertainty, threshold, "m3", verdict, ..] =
+      row.words().list() else panic("a bad row")
+    expected_uncertainty = district.uncertainty(index)
+    is_loss = values[index] > multiple * expected_uncertainty
+    expect shows(value, values[index])
+    expect shows(uncertainty, expected_uncertainty)
+    expect shows(threshold, multiple * expected_uncertainty)
+    expect (verdict == "LOSS") == is_loss
+    if is_loss { losses += 1 }
+  }
+
+  expect printed.contains(": {losses} of {district.sums.size} balance")
+}
