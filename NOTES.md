@@ -18,3 +18,24 @@
 4. Amounts in different units are never added or subtracted.
 5. A missing reading, a circular definition or a mismatch of units gives me an error that points to
    its place in my file, and no balance is shown.
+
+## Other rules that a user would notice
+- An uncertainty is taken as given, as one standard uncertainty. A percentage is of the reading's
+  size, and an uncertainty with neither a unit nor `%` is refused.
+- A reading may be negative, for a meter that ran backward. An uncertainty or a multiple may be 0,
+  but not negative.
+- A reading is missing if it's left out, or is `?` or a word such as `NA`.
+- A balance further below zero than its threshold is shown as "gain: check the meters". It isn't
+  counted as flagged.
+- Figures have two decimal places, or as many more as it takes to show two digits of the
+  uncertainty (or of the value, if the uncertainty is 0). A half is rounded away from zero. So a
+  flagged loss may print the same as its threshold.
+- Numbers are plain decimals, with no exponent or thousands separator.
+- A plain number can't be added to a meter or be a formula by itself. A fixed allowance is declared
+  as a meter, with `± 0%` if it's exact.
+- `meter`, `formula`, `balance`, `threshold` and `as` can't be names.
+- It's an error to define a name twice, to set the threshold twice, or to have no balance.
+- Mistakes within a statement's own text come first, one for each statement. Once there are none,
+  missing readings and problems with names and formulas are reported together, in the file's order.
+  A formula that uses a faulty definition isn't blamed, and its units are checked after that's mended.
+- Balances are reported in the file's order.
