@@ -30,6 +30,7 @@ pub fn Estimate.of(terms: [Term]) -> Estimate {
 
   var value = Ratio(0), variance = Ratio(0)
   for at, term in terms {
+    // The totals so far are those of the terms so far.
     invariant value.exact().equals(net_water(terms[..at]))
     invariant variance.exact().equals(sum_of_squares(terms[..at]))
 

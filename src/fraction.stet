@@ -39,23 +39,9 @@ pub proof fn equal_sums(a: Fraction, b: Fraction, c: Fraction, d: Fraction) {
   claim a.plus(b).equals(c.plus(d))
 }
 
-pub proof fn equal_products(a: Fraction, b: Fraction, c: Fraction, d: Fraction) {
-  require a.equals(c), b.equals(d)
-  claim a.times(b).equals(c.times(d))
-}
-
 pub proof fn sums_regroup(a: Fraction, b: Fraction, c: Fraction) {
   claim a.plus(b).plus(c) == a.plus(b.plus(c))
   claim a.plus(b).plus(c) == a.plus(c).plus(b)
-}
-
-pub proof fn products_regroup(a: Fraction, b: Fraction, c: Fraction) {
-  claim a.times(b).times(c) == a.times(b.times(c))
-}
-
-pub proof fn distributes(a: Fraction, b: Fraction, c: Fraction) {
-  claim a.times(b.plus(c)).equals(a.times(b).plus(a.times(c)))
-  claim a.plus(b).times(c).equals(a.times(c).plus(b.times(c)))
 }
 
 pub proof fn substitute(a: Fraction, b: Fraction, extra: Fraction, total: Fraction) {

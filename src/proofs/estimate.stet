@@ -28,7 +28,6 @@ pub proof fn flags_losses_above_the_threshold(
 
   if not variance.exceeds(uncertainty.squared()) {
     fraction.scaling_keeps_comparison(square, variance, uncertainty.squared())
-    fraction.comparisons_chain(value.squared(), limit.squared(), square.times(variance))
   }
 }
 
@@ -60,11 +59,5 @@ proof fn adding_a_term(
     after.value.exact(),
     before.value.exact().plus(water.exact()),
     net_water(terms),
-  )
-  fraction.equal_sums(before.variance.exact(), square.exact(), sum_of_squares(earlier), true_square)
-  fraction.equals_is_transitive(
-    after.variance.exact(),
-    before.variance.exact().plus(square.exact()),
-    sum_of_squares(terms),
   )
 }

@@ -113,11 +113,7 @@ proof fn raising_a_factor(
     .equals(others.plus(before.times(factor)).plus(extra.times(factor)))
 
   spread = before.times(factor).plus(extra.times(factor))
-  fraction.equal_products(after, factor, before.plus(extra), factor)
-  fraction.distributes(before, extra, factor)
-  fraction.equals_is_transitive(after.times(factor), before.plus(extra).times(factor), spread)
   fraction.equal_sums(others, after.times(factor), others, spread)
-  fraction.sums_regroup(others, before.times(factor), extra.times(factor))
 }
 
 // ## Each step of `reduce` keeps `adds_up` true
@@ -254,7 +250,6 @@ proof fn splitting_a_sum(
   claim after.equals(before)
 
   spread = weight.times(left).plus(weight.times(right))
-  fraction.distributes(weight, left, right)
   fraction.equal_sums(rest, weight.times(left.plus(right)), rest, spread)
   fraction.equals_is_transitive(
     before,
@@ -269,7 +264,6 @@ proof fn splitting_a_sum(
   )
   fraction.sums_regroup(rest, weight.times(left), weight.times(right))
   fraction.equals_is_transitive(after, halfway.plus(weight.times(right)), rest.plus(spread))
-  fraction.equals_is_transitive(after, rest.plus(spread), before)
 }
 
 proof fn visiting_scaled(network: Network, visit: Visit, scaled: Fraction, after: Weights) {
@@ -314,11 +308,7 @@ proof fn moving_a_factor(
   claim after.equals(before)
 
   share = weight.times(factor.times(operand))
-  fraction.equal_products(scaled, operand, weight.times(factor), operand)
-  fraction.products_regroup(weight, factor, operand)
   fraction.equal_sums(rest, scaled.times(operand), rest, share)
-  fraction.equals_is_transitive(after, rest.plus(scaled.times(operand)), rest.plus(share))
-  fraction.equals_is_transitive(after, rest.plus(share), before)
 }
 
 proof fn owing_the_same(network: Network, visit: Visit, after: Weights) {
