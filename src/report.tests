@@ -1,6 +1,10 @@
-// Compares the report on generated files with a plain model, which calls none of the program's
-// code. It finds a meter's coefficient by evaluating the formula with that meter at 1 and the rest
-// at 0. The factors are few and binary, so its floats hold every coefficient and balance exactly.
+// Compares the report on generated files with two models, which call none of the program's code.
+import random
+import ./drawn { File, Number, Water, number }
+
+// ## A small model, in which ties are common
+// It finds a meter's coefficient by evaluating the formula with that meter at 1 and the rest at 0.
+// The factors are few and binary, so its floats hold every coefficient and balance exactly.
 
 type Reading = Int where -5 <= it <= 60
 type Error = Int where 0 <= it <= 12
@@ -125,4 +129,93 @@ test "the report agrees with a plain model" (
   }
 
   expect printed.contains(": {losses} of {district.sums.size} balance")
+}
+
+// ## An exact model of the whole language
+
+fn value_and_variance(file: File, water: Water) -> (Number, Number) {
+  var value = number("0"), variance = number("0")
+  for at, meter in file.meters {
+    value = value.plus(water.coefficients[at].times(meter.reading))
+    variance = variance.plus(water.coefficients[at].times(meter.uncertainty).squared())
+  }
+
+  (value, variance)
+}
+
+// What the last digit of a balance's figures is worth, as NOTES.md has it.
+fn last_digit(value: Number, variance: Number) -> Number {
+  square = if variance.sign() == 0 { value.squared() } else { variance }
+  var digit = number("0.01")
+  while square.sign() > 0 and digit.times(number("10")).squared().exceeds(square) {
+    digit = digit.over(number("10"))
+  }
+
+  digit
+}
+
+// Whether `text` ends at `digit`, and is the root of `square` with a half rounded up.
+fn shows_root(text: Str, square: Number, digit: Number) -> Bool {
+  (_, some(decimals)) = text.cut('.') else return false
+  half = digit.over(number("2"))
+  number("1/1{"0".repeat(decimals.size)}") == digit
+    and not text.starts_with("-")
+    and number(text).plus(half).squared().exceeds(square)
+    and (number(text).sign() == 0 or not number(text).minus(half).squared().exceeds(square))
+}
+
+test "every figure and verdict of a drawn file is exact" (seed: u64) {
+  var rng = random.new(seed)
+  file = File.draw(edit rng)
+  printed = summary(checker.check(file.write(edit rng)))
+  lines = printed.lines()
+  balances = file.balances()
+  expect lines.size == balances.size + 3
+
+  var losses = 0
+  for at, balance in balances {
+    (value, variance) = value_and_variance(file, balance.water)
+    digit = last_digit(value, variance)
+    squared_threshold = number(file.multiple).squared().times(variance)
+    side = if value.squared().exceeds(squared_threshold) { value.sign() } else { 0 }
+    if side > 0 { losses += 1 }
+
+    words = lines[at + 1].words().list()
+    [name, shown, "±", uncertainty, threshold, unit, ..] = words else panic("a bad row")
+    expect name == balance.name and unit == balance.water.unit
+    expect shows_root(shown.trim_prefix("-"), value.squared(), digit)
+    expect shown.starts_with("-") == (value.sign() < 0 and number(shown).sign() != 0)
+    expect shows_root(uncertainty, variance, digit)
+    expect shows_root(threshold, squared_threshold, digit)
+    expect words[6..].join(" ") == ["gain: check the meters", "not significant", "LOSS"][side + 1]
+  }
+
+  footer = lines[lines.size - 1]
+  expect number(footer.words().list()[5]) == number(file.multiple)
+  expect footer.contains(": {losses} of {balances.size} balance")
+}
+
+test "the explanation of a drawn balance has each meter once, with its net coefficient" (
+  seed: u64,
+) {
+  var rng = random.new(seed)
+  file = File.draw(edit rng)
+  model = checker.check(file.write(edit rng))
+  for position, balance in file.balances() {
+    (value, variance) = value_and_variance(file, balance.water)
+    explained = explanation(model, model.balances[position])
+    for at, meter in file.meters {
+      expected = balance.water.coefficients[at]
+      rows = explained.lines().filter(line => line.starts_with("  {meter.name} "))
+      expect rows.size == if expected.sign() == 0 { 0 } else { 1 }
+      row = rows.first() else continue
+
+      [_, coefficient, reading, "±", uncertainty, unit, "±", contribution] =
+        row.words().list() else panic("a bad row")
+      expect number(coefficient) == expected and unit == meter.unit
+      expect number(reading) == meter.reading and number(uncertainty) == meter.uncertainty
+      square = expected.times(meter.uncertainty).squared()
+      expect shows_root(contribution, square, last_digit(value, variance))
+    }
+  }
 }
