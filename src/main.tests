@@ -1,5 +1,7 @@
 // These tests run the real main on a simulated machine.
+import random
 import server/scenarios { CommandResult, run_command, start_command, write_file }
+import ./faults { Fault, FaultyFile }
 
 const town: [u8] = embed "../examples/town.water"
 
@@ -112,6 +114,21 @@ test "one problem hides every balance, even a sound one" with scenarios {
   with_tool(() => {
     expect run_command("", input: "{district("9")}\n{lines}\n")
       == CommandResult { exit_code: 1, stderr: "{message}\n" }
+  })
+}
+
+test "a fault anywhere in a drawn file gets one error, at its place, and no balance" (seed: u64)
+    with scenarios {
+  with_tool(() => {
+    var rng = random.new(seed)
+    for fault in Fault.all {
+      file = FaultyFile.draw(edit rng, fault)
+      outcome = run_command(if rng.chance(0.5) { "" } else { "-e -t 2" }, input: file.source)
+      expect (outcome.exit_code, outcome.stdout) == (1, "")
+      expect outcome.stderr.lines() is [heading, _, _]
+        and heading.starts_with("<stdin>:{file.line}:{file.column}: error: ")
+        and heading.contains(fault.message)
+    }
   })
 }
 
