@@ -1,7 +1,7 @@
 // Reads the tokens of one statement in order, and words the errors for those that don't fit.
 import ./lexer { Kind, Token }
 import ./problems { Problem, Span }
-import ./ratio { Ratio }
+import ./ratio { Ratio, decimal_value }
 import ./units { Unit }
 
 pub type Cursor { tokens: [Token], at: Size }
@@ -12,6 +12,9 @@ pub fn Cursor.new(tokens: [Token]) -> Cursor {
 
   Cursor { tokens, at: 1 }
 }
+
+// The tokens that are still to be read.
+pub spec fn Cursor.rest(self) -> [Token] { @tokens[min(@at, @tokens.size)..] }
 
 pub fn Cursor.peek(self) -> Token? { @tokens.get(@at) }
 
@@ -41,6 +44,14 @@ pub fn Cursor.read_end(self, wanted: Str) {
 }
 
 pub fn Cursor.read_number(edit self, wanted: Str) -> Ratio {
+  spec unread = (old self).rest()
+  claim if succeeds {
+    unread.size > 0
+      and @rest() == unread[1..]
+      and result.exact().equals(decimal_value(unread[0].text))
+      and result.exact().top >= 0
+  }
+
   text = @read(:number, wanted)
   Ratio.parse(text) else fail Problem {
     span: @last_span(),

@@ -18,6 +18,20 @@ pub spec fn Fraction.times(self, other: Fraction) -> Fraction {
   Fraction { top: @top * other.top, bottom: @bottom * other.bottom }
 }
 
+// Zero has no inverse, so claims rule it out before they rely on this.
+pub spec fn Fraction.inverse(self) -> Fraction {
+  claim if @top != 0 { @times(result).equals(whole(1)) }
+
+  if @top == 0 { return whole(0) }
+  if @top > 0 {
+    Fraction { top: @bottom, bottom: @top }
+  } else {
+    Fraction { top: -@bottom, bottom: -@top }
+  }
+}
+
+pub spec fn Fraction.over(self, divisor: Fraction) -> Fraction { @times(divisor.inverse()) }
+
 pub spec fn Fraction.squared(self) -> Fraction { @times(self) }
 
 pub spec fn Fraction.equals(self, other: Fraction) -> Bool {
@@ -37,6 +51,37 @@ pub proof fn equals_is_transitive(a: Fraction, b: Fraction, c: Fraction) {
 pub proof fn equal_sums(a: Fraction, b: Fraction, c: Fraction, d: Fraction) {
   require a.equals(c), b.equals(d)
   claim a.plus(b).equals(c.plus(d))
+}
+
+pub proof fn equal_products(a: Fraction, b: Fraction, c: Fraction, d: Fraction) {
+  require a.equals(c), b.equals(d)
+  claim a.times(b).equals(c.times(d))
+}
+
+pub proof fn product_of_equals(
+  product: Fraction,
+  a: Fraction,
+  b: Fraction,
+  c: Fraction,
+  d: Fraction,
+) {
+  require product.equals(a.times(b)), a.equals(c), b.equals(d)
+  claim product.equals(c.times(d))
+
+  equal_products(a, b, c, d)
+  equals_is_transitive(product, a.times(b), c.times(d))
+}
+
+pub proof fn equal_signs(a: Fraction, b: Fraction) {
+  require a.equals(b)
+  claim (a.top > 0) == (b.top > 0) and (a.top == 0) == (b.top == 0)
+}
+
+pub proof fn equal_inverses(a: Fraction, b: Fraction) {
+  require a.equals(b)
+  claim a.inverse().equals(b.inverse())
+
+  equal_signs(a, b)
 }
 
 pub proof fn sums_regroup(a: Fraction, b: Fraction, c: Fraction) {

@@ -2,10 +2,11 @@
 // the next one, so a long formula needs no continuation marks.
 import ./cursor { Cursor }
 import ./expression
+import ./fraction { Fraction, whole }
 import ./lexer { Token }
 import ./network { Meter }
 import ./problems { Problem, Problems }
-import ./ratio { Ratio }
+import ./ratio { Ratio, decimal_value }
 import ./syntax { Body, Definition, Formula, Script, Threshold }
 import ./units { Unit }
 
@@ -46,6 +47,12 @@ fn read_statement(tokens: [Token], edit script: Script) {
 
 // threshold 2
 fn read_threshold(edit input: Cursor) -> Threshold {
+  claim if succeeds {
+    (old input).rest() is [figure]
+      and result.multiple.exact().equals(decimal_value(figure.text))
+      and result.multiple.exact().top >= 0
+  }
+
   multiple = input.read_number("a multiple of the uncertainty, such as 2")
   input.read_end(new_statement)
   Threshold { multiple, span: input.last_span() }
@@ -74,6 +81,19 @@ fn read_meter(edit input: Cursor) -> Definition {
 // A missing reading isn't a mistake of syntax. It's left for the checker, so that the analyst hears
 // of it along with any problems in the formulas.
 fn read_measurement(edit input: Cursor, name: Str) -> Body {
+  // A meter only has a reading if a number is written there, and the reading is that number.
+  spec unread = (old input).rest()
+  claim if succeeds and result is :meter(meter) {
+    meter.name == name
+      and unread is [first, second, ..]
+      and if first.kind == :minus {
+        second.kind == :number
+          and whole(-1).times(meter.reading.exact()).equals(decimal_value(second.text))
+      } else {
+        first.kind == :number and meter.reading.exact().equals(decimal_value(first.text))
+      }
+  }
+
   if input.peek()?.kind is none | some(:question | :word | :plus_minus) {
     return :missing_reading(input.next_span())
   }
@@ -94,9 +114,25 @@ fn read_measurement(edit input: Cursor, name: Str) -> Body {
 
 // A bare number is refused, since it could mean either an amount or a percentage.
 fn read_uncertainty(edit input: Cursor, amount: Ratio, unit: Unit) -> Ratio {
+  // It's the number as written, or with `%`, that many hundredths of the amount.
+  spec unread = (old input).rest()
+  claim if succeeds {
+    unread is [figure, next, ..]
+      and result.exact().equals(
+        if next.kind == :percent {
+          amount.exact().times(decimal_value(figure.text)).over(whole(100))
+        } else {
+          decimal_value(figure.text)
+        }
+      )
+  }
+
   number = input.read_number("an uncertainty of 0 or more")
   if input.eat(:percent) {
-    return amount.times(number).divided_by(Ratio(100)) else panic("100 isn't zero")
+    hundredths = amount.times(number)
+    share = hundredths.divided_by(Ratio(100)) else panic("100 isn't zero")
+    proof taking_a_percentage(amount, decimal_value(unread[0].text), number, hundredths, share)
+    return share
   }
 
   span = input.next_span()
@@ -109,4 +145,33 @@ fn read_uncertainty(edit input: Cursor, amount: Ratio, unit: Unit) -> Ratio {
   }
 
   number
+}
+
+proof fn taking_a_percentage(
+  amount: Ratio,
+  written: Fraction,
+  number: Ratio,
+  hundredths: Ratio,
+  share: Ratio,
+) {
+  require number.exact().equals(written),
+    hundredths.exact().equals(amount.exact().times(number.exact()))
+  require share.exact().equals(hundredths.exact().over(whole(100)))
+  claim share.exact().equals(amount.exact().times(written).over(whole(100)))
+
+  fraction.product_of_equals(
+    hundredths.exact(),
+    amount.exact(),
+    number.exact(),
+    amount.exact(),
+    written,
+  )
+  hundredth = whole(100).inverse()
+  fraction.product_of_equals(
+    share.exact(),
+    hundredths.exact(),
+    hundredth,
+    amount.exact().times(written),
+    hundredth,
+  )
 }

@@ -18,8 +18,22 @@ pub fn Ratio.new(number: Int) -> Ratio {
   Ratio { top: Integer.from_int(number), bottom: Integer.from_int(1) }
 }
 
+// What a decimal such as `0.35` stands for: its digits, over 10 for each that follows the point.
+pub spec fn decimal_value(text: [u8]) -> Fraction {
+  (before_point, after_point) = text.cut('.')
+  decimals = after_point else []
+  Fraction {
+    top: value_of_digits(before_point + decimals, 10),
+    bottom: big.power(10, decimals.size),
+  }
+}
+
 // Reads digits that may have a decimal point between them, such as `12` or `0.35`.
 pub fn Ratio.parse(text: Str) -> Ratio? {
+  claim if result is some(number) {
+    number.exact().equals(decimal_value(text)) and number.exact().top >= 0
+  }
+
   (before_point, after_point) = text.cut('.')
   if before_point.is_empty() or after_point == "" { return none }
   decimals = after_point else ""
@@ -70,6 +84,9 @@ pub fn Ratio.squared(self) -> Ratio {
 
 // Returns none if the divisor is zero.
 pub fn Ratio.divided_by(self, divisor: Ratio) -> Ratio? {
+  claim (result is none) == (divisor.exact().top == 0)
+  claim if result is some(quotient) { quotient.exact().equals(@exact().over(divisor.exact())) }
+
   if divisor.is_zero() { return none }
   top = if divisor.top.negative { divisor.bottom.neg() } else { divisor.bottom }
   @times(Ratio { top, bottom: divisor.top.abs() })

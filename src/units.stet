@@ -1,4 +1,5 @@
 // Units of volume, such as `m3`, and of flow, such as `L/s`.
+import ./fraction { Fraction }
 import ./ratio { Ratio }
 
 // Each size is exact, by the unit's legal definition.
@@ -36,15 +37,41 @@ pub fn Unit.parse(text: Str) -> Unit? {
 
 pub fn Unit.is_flow(self) -> Bool { @per is not none }
 
+// In picolitres, or picolitres a second.
+pub spec fn Unit.exact_size(self) -> Fraction {
+  claim result.top > 0
+
+  Fraction {
+    top: @volume.picolitres,
+    bottom: if @per is some(period) { period.seconds } else { 1 },
+  }
+}
+
 // Returns what to multiply an amount by to have it in `target`, or none if one of the two units is
 // a volume and the other is a flow.
 pub fn Unit.factor_to(self, target: Unit) -> Ratio? {
+  claim (result is not none) == ((@per is none) == (target.per is none))
+  claim if result is some(factor) {
+    factor.exact().equals(@exact_size().over(target.exact_size()))
+  }
+
   if @is_flow() != target.is_flow() { return none }
-  @size().divided_by(target.size()) else panic("no unit has a size of zero")
+  (from, to) = (@size(), target.size())
+  factor = from.divided_by(to) else panic("no unit has a size of zero")
+  proof fraction.equal_inverses(to.exact(), target.exact_size())
+  proof fraction.product_of_equals(
+    factor.exact(),
+    from.exact(),
+    to.exact().inverse(),
+    @exact_size(),
+    target.exact_size().inverse(),
+  )
+  factor
 }
 
-// In picolitres, or picolitres a second.
 fn Unit.size(self) -> Ratio {
+  claim result.exact().equals(@exact_size())
+
   volume = Ratio(@volume.picolitres)
   period = @per else return volume
   volume.divided_by(Ratio(period.seconds)) else panic("no period is empty")
