@@ -18,6 +18,8 @@ pub spec fn Fraction.times(self, other: Fraction) -> Fraction {
   Fraction { top: @top * other.top, bottom: @bottom * other.bottom }
 }
 
+pub spec fn Fraction.minus(self, other: Fraction) -> Fraction { @plus(other.times(whole(-1))) }
+
 // Zero has no inverse, so claims rule it out before they rely on this.
 pub spec fn Fraction.inverse(self) -> Fraction {
   claim if @top != 0 { @times(result).equals(whole(1)) }
@@ -52,6 +54,16 @@ pub proof fn equal_sums(a: Fraction, b: Fraction, c: Fraction, d: Fraction) {
   require a.equals(c), b.equals(d)
   claim a.plus(b).equals(c.plus(d))
 }
+
+pub proof fn sum_of_equals(sum: Fraction, a: Fraction, b: Fraction, c: Fraction, d: Fraction) {
+  require sum.equals(a.plus(b)), a.equals(c), b.equals(d)
+  claim sum.equals(c.plus(d))
+
+  equal_sums(a, b, c, d)
+  equals_is_transitive(sum, a.plus(b), c.plus(d))
+}
+
+pub proof fn products_commute(a: Fraction, b: Fraction) { claim a.times(b) == b.times(a) }
 
 pub proof fn equal_products(a: Fraction, b: Fraction, c: Fraction, d: Fraction) {
   require a.equals(c), b.equals(d)

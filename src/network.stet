@@ -33,8 +33,12 @@ pub fn Network.new() -> Network { Network {} }
 
 pub fn Network.add(edit self, take node: Node) -> NodeId {
   require node.operands_precede(@nodes.size)
+  claim @nodes == old @nodes + [node] and result == old @nodes.size
+  claim @extends(old self)
 
+  spec earlier = self
   @nodes.push(node)
+  proof adding_nodes(earlier, self)
   @nodes.size - 1
 }
 
@@ -47,6 +51,16 @@ pub spec fn Network.coefficient(self, id: NodeId, meter: NodeId) -> Fraction {
     :meter(_) => whole(if id == meter { 1 } else { 0 })
     :sum(left, right) => @coefficient(left, meter).plus(@coefficient(right, meter))
     :scaled(factor, operand) => factor.exact().times(@coefficient(operand, meter))
+  }
+}
+
+// Whether this has all of `earlier`'s nodes, and they mean what they did.
+pub spec fn Network.extends(self, earlier: Network) -> Bool {
+  earlier.nodes.size <= @nodes.size and every id: NodeId {
+    if id < earlier.nodes.size {
+      @nodes[id] == earlier.nodes[id]
+        and every meter: NodeId { @coefficient(id, meter) == earlier.coefficient(id, meter) }
+    }
   }
 }
 
