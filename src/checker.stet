@@ -1,17 +1,24 @@
 // Turns a file into a model that can be reported on, or else finds what's wrong with it.
+import ./meaning { Scope }
 import ./names
-import ./network { Network, Term }
+import ./network { Network, NodeId, Term }
 import ./parser
 import ./problems { Problem, Problems, Span }
-import ./quantities { Quantity }
+import ./quantities { Quantity, are_in }
 import ./ratio { Ratio }
-import ./syntax { Definition, Script }
+import ./syntax { Definition, Script, Step, have_distinct_names }
+
+part proofs/checker
+
+// What each name stands for.
+type Known = Map<Text, Quantity>
 
 pub data Balance { name: Text, quantity: Quantity }
 
 // Only `check` makes one, so a file that has a problem can't be reported on.
 pub type Model {
   network: Network,
+  known: ProofOnly<Known>,
   pub readonly balances: List<Balance>,
   pub readonly multiple: Ratio,
 }
@@ -21,10 +28,54 @@ pub fn Model.terms(self, balance: Balance) -> List<Term> {
   @network.reduce(balance.quantity.node).values()
 }
 
+// Whether the name stands for just what its definition says. A formula with mismatched units or an
+// unknown name stands for nothing, and nor does a meter with no reading.
+spec fn is_honored(definition: Definition, network: Network, known: Known) -> Bool {
+  quantity = known.get(definition.name) else return false
+  match definition.body {
+    :meter(meter) =>
+      network.nodes.get(quantity.node) == :meter(meter) and quantity.unit == meter.unit
+    :missing_reading(_) => false
+    :formula(formula) => every meter: NodeId {
+      Scope { network, known, meter }.gives(formula.steps, quantity)
+    }
+  }
+}
+
 const start_of_file = Span { start: 0, end: 0, line: 1, column: 1 }
 
 // `chosen_multiple` overrides the file's threshold.
 pub fn check(source: Str, take chosen_multiple: Ratio? = none) -> Model {
+  // A file with a missing reading, a circular definition or a repeated name is never accepted.
+  claim if succeeds {
+    parser.parse(source) returns script
+      and have_distinct_names(script.definitions)
+      and every definition in script.definitions { definition.body is not :missing_reading(_) }
+      and every chain: List<Text> { not script.is_cycle(chain) }
+  }
+
+  // Each name means what the file says, so no formula has mismatched units, even an unused one.
+  claim if succeeds and parser.parse(source) returns script {
+    every definition in script.definitions { is_honored(definition, result.network, result.known) }
+  }
+
+  // The balances are the file's, in its order, and the multiple is the one that was chosen.
+  claim if succeeds and parser.parse(source) returns script {
+    written = script.definitions.filter(is_balance)
+    result.balances.size == written.size and every at, balance in result.balances {
+      balance.name == written[at].name and result.known.get(balance.name) == balance.quantity
+    }
+  }
+
+  claim if succeeds and parser.parse(source) returns script {
+    (old chosen_multiple else script.thresholds.first()?.multiple) == result.multiple
+  }
+
+  // Each missing reading gets an error at its place, whatever else is wrong with the formulas.
+  claim if fails problems and parser.parse(source) returns script {
+    points_to_missing_readings(problems.list, script.definitions)
+  }
+
   script = parser.parse(source)
   var found = missing_readings(script.definitions), network = Network()
   known = build_all(script.definitions, edit network, edit found)
@@ -40,8 +91,16 @@ pub fn check(source: Str, take chosen_multiple: Ratio? = none) -> Model {
   }
 
   if not found.is_empty() { fail Problems(found) }
+
+  // The library's search for cycles isn't proved. One that it missed would leave a name unbuilt.
+  if not script.definitions.all(definition => known.has(definition.name)) {
+    panic("a definition was left out, though it has no problem")
+  }
+
+  proof all_built(script, network, known)
   Model {
     network,
+    known: proof_only(known),
     balances: balances.map(balance => Balance {
       name: balance.name,
       quantity: known[balance.name],
@@ -54,7 +113,17 @@ fn is_balance(definition: Definition) -> Bool {
   definition.body is :formula(formula) and formula.is_balance
 }
 
+spec fn points_to_missing_readings(problems: [Problem], definitions: [Definition]) -> Bool {
+  every definition in definitions {
+    if definition.body is :missing_reading(span) {
+      any problem in problems { problem.span == span }
+    }
+  }
+}
+
 fn missing_readings(definitions: [Definition]) -> List<Problem> {
+  claim points_to_missing_readings(result, definitions)
+
   definitions.filter_map(definition => {
     :missing_reading(span) = definition.body else return none
     Problem { span, message: "missing reading for the meter `{definition.name}`" }
@@ -62,14 +131,22 @@ fn missing_readings(definitions: [Definition]) -> List<Problem> {
 }
 
 // Returns what each name stands for, apart from those that have a problem or depend on one.
-fn build_all(
-  definitions: [Definition],
-  edit network: Network,
-  edit found: List<Problem>,
-) -> Map<Text, Quantity> {
-  var known = Map<Text, Quantity>()
+fn build_all(definitions: [Definition], edit network: Network, edit found: List<Problem>) -> Known {
+  claim (old found).is_prefix_of(found)
+  claim if found.is_empty() {
+    have_distinct_names(definitions) and is_sound_so_far(definitions, network, result)
+  }
+
+  var known: Known = Map()
   for position in names.dependency_order(definitions, edit found) {
+    invariant (old found).is_prefix_of(found) and are_in(known, network)
+    invariant if found.is_empty() { have_distinct_names(definitions) }
+    invariant if have_distinct_names(definitions) { is_sound_so_far(definitions, network, known) }
+
     definition = definitions[position]
+    if known.has(definition.name) { panic("a name came twice in the order") }
+    spec earlier_network = network
+    spec earlier_known = known
     built: Quantity? = match definition.body {
       :meter(meter) => Quantity { node: network.add(:meter(meter)), unit: meter.unit }
       :missing_reading(_) => none
@@ -85,12 +162,20 @@ fn build_all(
     }
 
     if built is some(quantity) { known[definition.name] = quantity }
+    proof growing(definitions, position, built, Growth {
+      network: earlier_network,
+      known: earlier_known,
+      later_network: network,
+      later_known: known,
+    })
   }
 
   known
 }
 
 fn declared_multiple(script: Script, edit found: List<Problem>) -> Ratio? {
+  claim (old found).is_prefix_of(found) and result == script.thresholds.first()?.multiple
+
   first = try script.thresholds.first()
   for extra in script.thresholds[1..] {
     message = "the threshold is already set, on line {first.span.line}"

@@ -75,6 +75,11 @@ pub spec fn Scope.run(self, steps: [Step]) -> Outcome {
   if @after(stack, last.action) is some(next) { :stack(next) } else { :stuck(last.span) }
 }
 
+// Whether every step makes sense, and the formula comes to `quantity`, in size and in unit.
+pub spec fn Scope.gives(self, steps: [Step], quantity: Quantity) -> Bool {
+  @run(steps) is :stack(stack) and @amount(quantity).equals(stack.last())
+}
+
 // Whether `blamed` is the first step that makes no sense, or is `name` and there's only a number.
 pub spec fn Scope.is_wrong_at(self, steps: [Step], name: Span, blamed: Span) -> Bool {
   match @run(steps) {

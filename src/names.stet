@@ -1,11 +1,14 @@
 // Looks up the names that formulas use, and finds an order in which to work them out.
 import graph { Graph }
 import ./problems { Problem, Span }
-import ./syntax { Definition }
+import ./syntax { Definition, have_distinct_names }
 
 // Returns the positions of the definitions, with each after all that it uses. It leaves out those
 // that are circular, and those that repeat a name, and adds a problem for whatever is wrong.
 pub fn dependency_order(definitions: [Definition], edit problems: List<Problem>) -> List<Int> {
+  claim (old problems).is_prefix_of(problems)
+  claim if problems.is_empty() { have_distinct_names(definitions) }
+
   positions = index_by_name(definitions, edit problems)
   var uses = Graph()
   for definition in definitions {
@@ -40,8 +43,14 @@ pub fn dependency_order(definitions: [Definition], edit problems: List<Problem>)
 }
 
 fn index_by_name(definitions: [Definition], edit problems: List<Problem>) -> Map<Text, Int> {
+  claim (old problems).is_prefix_of(problems)
+  claim if problems.is_empty() { have_distinct_names(definitions) }
+
   var positions = Map<Text, Int>()
   for position, definition in definitions {
+    invariant every earlier in 0..position { positions.has(definitions[earlier].name) }
+    invariant if problems.is_empty() { have_distinct_names(definitions[..position]) }
+
     if positions.get(definition.name) is some(earlier) {
       message = "`{definition.name}` is already defined, on line {definitions[earlier].span.line}"
       problems.push(Problem { span: definition.span, message })

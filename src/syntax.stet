@@ -10,6 +10,7 @@ pub data Threshold { multiple: Ratio, span: Span }
 
 // `span` is the name's.
 pub data Definition { name: Text, span: Span, body: Body }
+  where if body is :meter(meter) { meter.name == name } else { true }
 
 pub type Body =
   | meter(Meter)
@@ -25,3 +26,25 @@ pub data Step { action: Action, span: Span }
 pub type Action = number(Ratio) | name(Text) | negate | apply(Operator) | convert(Unit)
 
 pub type Operator = add | subtract | multiply | divide
+
+pub spec fn have_distinct_names(definitions: [Definition]) -> Bool {
+  every later in 0..definitions.size {
+    every earlier in 0..later { definitions[earlier].name != definitions[later].name }
+  }
+}
+
+pub spec fn Definition.mentions(self, name: Str) -> Bool {
+  @body is :formula(formula)
+    and any step in formula.steps { step.action is :name(used) and used == name }
+}
+
+pub spec fn Script.uses(self, user: Str, used: Str) -> Bool {
+  any definition in @definitions { definition.name == user and definition.mentions(used) }
+}
+
+// Whether each name in `chain` is defined in terms of the next, and the last is the first again.
+pub spec fn Script.is_cycle(self, chain: [Text]) -> Bool {
+  chain.size >= 2
+    and chain[0] == chain[chain.size - 1]
+    and every at in 1..chain.size { @uses(chain[at - 1], chain[at]) }
+}

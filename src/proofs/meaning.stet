@@ -46,3 +46,23 @@ pub proof fn staying_stuck(scope: Scope, steps: [Step], count: Int) {
 
   if count < steps.size { staying_stuck(scope, steps[..steps.size - 1], count) }
 }
+
+// More names and more nodes don't change what a sound formula comes to.
+pub proof fn widening(narrow: Scope, wide: Scope, steps: [Step]) {
+  require every name, quantity in narrow.known {
+    wide.known.get(name) == quantity and wide.amount(quantity) == narrow.amount(quantity)
+  }
+
+  claim if narrow.run(steps) is :stack(_) { wide.run(steps) == narrow.run(steps) }
+
+  if steps.size > 0 { widening(narrow, wide, steps[..steps.size - 1]) }
+}
+
+pub proof fn names_are_known(scope: Scope, steps: [Step]) {
+  require scope.run(steps) is :stack(_)
+  claim every step in steps {
+    if step.action is :name(name) { scope.known.has(name) }
+  }
+
+  if steps.size > 0 { names_are_known(scope, steps[..steps.size - 1]) }
+}
