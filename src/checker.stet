@@ -1,4 +1,6 @@
 // Turns a file into a model that can be reported on, or else finds what's wrong with it.
+import ./estimate { Estimate, Verdict }
+import ./fraction { Fraction }
 import ./meaning { Scope }
 import ./names
 import ./network { Network, NodeId, Term }
@@ -24,8 +26,34 @@ pub type Model {
 }
 
 // One term for each meter that the balance mentions, in no particular order.
-pub fn Model.terms(self, balance: Balance) -> List<Term> {
-  @network.reduce(balance.quantity.node).values()
+pub fn Model.terms(self, balance: Balance) -> Map<NodeId, Term> {
+  @network.reduce(balance.quantity.node)
+}
+
+pub spec fn Model.true_value(self, balance: Balance) -> Fraction {
+  estimate.true_value(@network, balance.quantity.node)
+}
+
+pub spec fn Model.true_variance(self, balance: Balance) -> Fraction {
+  estimate.true_variance(@network, balance.quantity.node)
+}
+
+pub spec fn Model.true_verdict(self, balance: Balance) -> Verdict {
+  estimate.true_verdict(@true_value(balance), @true_variance(balance), @multiple)
+}
+
+// Reduces a balance, adds up its meters and judges it.
+pub fn Model.assess(self, balance: Balance) -> (Estimate, Verdict) {
+  claim result.0.value.exact().equals(@true_value(balance))
+  claim result.0.variance.exact().equals(@true_variance(balance))
+  claim result.1 == @true_verdict(balance)
+
+  terms = @terms(balance)
+  sum = Estimate.of(terms)
+  proof estimate.counting_every_meter(@network, balance.quantity.node, terms, sum)
+  proof estimate.same_verdict(sum, @true_value(balance), @true_variance(balance), @multiple)
+  verdict = sum.verdict(@multiple)
+  (sum, verdict)
 }
 
 // Whether the name stands for just what its definition says. A formula with mismatched units or an

@@ -7,17 +7,23 @@ fn term(coefficient: Int, reading: Int, uncertainty: Int) -> Term {
   Term { meter, coefficient: Ratio(coefficient) }
 }
 
+fn estimate_of(terms: [Term]) -> Estimate {
+  var by_meter = Map<NodeId, Term>()
+  for id, each in terms { by_meter[id] = each }
+  Estimate.of(by_meter)
+}
+
 fn verdict_at_two_sigma(value: Int, variance: Int) -> Verdict {
   Estimate { value: Ratio(value), variance: Ratio(variance) }.verdict(Ratio(2))
 }
 
 test "contributions add in quadrature, whatever their signs" {
-  expect Estimate.of([term(1, 100, 3), term(-2, 40, 2)])
+  expect estimate_of([term(1, 100, 3), term(-2, 40, 2)])
     == Estimate { value: Ratio(20), variance: Ratio(25) }
 }
 
 test "a meter that has canceled adds nothing" {
-  expect Estimate.of([term(1, 100, 3), term(0, 5000, 900)]) == Estimate.of([term(1, 100, 3)])
+  expect estimate_of([term(1, 100, 3), term(0, 5000, 900)]) == estimate_of([term(1, 100, 3)])
 }
 
 test "a tie isn't significant" {

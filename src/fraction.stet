@@ -45,6 +45,11 @@ pub spec fn Fraction.exceeds(self, other: Fraction) -> Bool {
   @top * other.bottom > other.top * @bottom
 }
 
+pub spec fn total(parts: [Fraction]) -> Fraction {
+  last = parts.last() else return whole(0)
+  total(parts[..parts.size - 1]).plus(last)
+}
+
 pub proof fn equals_is_transitive(a: Fraction, b: Fraction, c: Fraction) {
   require a.equals(b), b.equals(c)
   claim a.equals(c)
@@ -101,9 +106,9 @@ pub proof fn sums_regroup(a: Fraction, b: Fraction, c: Fraction) {
   claim a.plus(b).plus(c) == a.plus(c).plus(b)
 }
 
-pub proof fn substitute(a: Fraction, b: Fraction, extra: Fraction, total: Fraction) {
-  require a.equals(b), extra.plus(b).equals(total)
-  claim extra.plus(a).equals(total)
+pub proof fn substitute(a: Fraction, b: Fraction, extra: Fraction, sum: Fraction) {
+  require a.equals(b), extra.plus(b).equals(sum)
+  claim extra.plus(a).equals(sum)
 }
 
 pub proof fn comparisons_chain(a: Fraction, b: Fraction, c: Fraction) {
@@ -124,4 +129,63 @@ pub proof fn square_of_product(a: Fraction, b: Fraction) {
   claim a.times(b).squared() == a.squared().times(b.squared())
   claim a.squared().top >= 0
   claim if a.top >= 0 and b.top >= 0 { a.times(b).top >= 0 }
+}
+
+pub proof fn equal_comparisons(a: Fraction, b: Fraction, c: Fraction, d: Fraction) {
+  require a.equals(c), b.equals(d)
+  claim a.exceeds(b) == c.exceeds(d)
+
+  prove a.exceeds(b) == a.exceeds(d)
+  prove a.exceeds(d) == c.exceeds(d)
+}
+
+// Neither the order of a total's parts matters, nor whether its zeros are left out.
+pub proof fn leaving_out_zeros(kept: [Fraction], places: [Size], parts: [Fraction]) {
+  require places.size == kept.size
+  require every at, place in places { place < parts.size and kept[at].equals(parts[place]) }
+  require every later in 0..places.size {
+    every at in 0..later { places[at] != places[later] }
+  }
+
+  require every place, part in parts {
+    part.top == 0 or any listed in places { listed == place }
+  }
+
+  claim total(kept).equals(total(parts))
+
+  if kept.size == 0 {
+    total_of_zeros(parts)
+    return
+  }
+
+  last = kept.size - 1
+  others = parts.with_item_at(places[last], whole(0))
+  leaving_out_zeros(kept[..last], places[..last], others)
+  taking_out_a_part(parts, places[last])
+  sum_of_equals(total(parts), total(others), parts[places[last]], total(kept[..last]), kept[last])
+}
+
+proof fn total_of_zeros(parts: [Fraction]) {
+  require every part in parts { part.top == 0 }
+  claim total(parts).top == 0
+
+  if parts.size > 0 { total_of_zeros(parts[..parts.size - 1]) }
+}
+
+proof fn taking_out_a_part(parts: [Fraction], at: Int) {
+  require 0 <= at < parts.size
+  claim total(parts).equals(total(parts.with_item_at(at, whole(0))).plus(parts[at]))
+
+  last = parts.size - 1
+  earlier = parts[..last]
+  if at == last {
+    prove parts.with_item_at(at, whole(0))[..last] == earlier
+    prove total(earlier).plus(whole(0)) == total(earlier)
+  } else {
+    others = earlier.with_item_at(at, whole(0))
+    prove parts.with_item_at(at, whole(0))[..last] == others
+    taking_out_a_part(earlier, at)
+    equal_sums(total(earlier), parts[last], total(others).plus(parts[at]), parts[last])
+    sums_regroup(total(others), parts[at], parts[last])
+  }
 }

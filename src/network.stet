@@ -69,6 +69,14 @@ pub spec fn listed_coefficient(terms: Map<NodeId, Term>, meter: NodeId) -> Fract
   if terms.get(meter) is some(term) { term.coefficient.exact() } else { whole(0) }
 }
 
+// Whether `terms` has each meter of the formula at `root`, with its net coefficient.
+pub spec fn Network.reduces_to(self, root: NodeId, terms: Map<NodeId, Term>) -> Bool {
+  (every id, term in terms { id < @nodes.size and @nodes[id] == :meter(term.meter) })
+    and every meter: NodeId {
+      listed_coefficient(terms, meter).equals(@coefficient(root, meter))
+    }
+}
+
 // Returns a term for each meter that the formula at `root` mentions, including those that cancel.
 //
 // Writing the formula out could take exponential time, and reducing every formula below it could

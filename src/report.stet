@@ -16,8 +16,7 @@ pub fn summary(model: Model) -> Text {
   var rows: List<List<Text>> = [["balance", "value", "uncertainty", "threshold", "unit", "verdict"]]
   var losses = 0
   for balance in model.balances {
-    estimate = Estimate.of(model.terms(balance))
-    verdict = estimate.verdict(model.multiple)
+    (estimate, verdict) = model.assess(balance)
     if verdict == :loss { losses += 1 }
     places = places_to_show(estimate)
     rows.push([
@@ -44,21 +43,22 @@ fn places_to_show(estimate: Estimate) -> Size {
 
 // Shows how a balance comes from its meters, with those that make it most uncertain first.
 pub fn explanation(model: Model, balance: Balance) -> Text {
-  terms = model.terms(balance).sorted_by(term => term.meter.name[..])
+  by_meter = model.terms(balance)
+  places = places_to_show(Estimate.of(by_meter))
+  terms = by_meter.values().sorted_by(term => term.meter.name[..])
   counted = terms.filter(term => not term.coefficient.is_zero())
   canceled = terms.filter(term => term.coefficient.is_zero()).map(term => term.meter.name)
 
   var text = "\n{balance.name}, in {balance.quantity.unit}:\n"
   if not counted.is_empty() {
-    for line in meter_table(counted).lines() { text.add("  {line}\n") }
+    for line in meter_table(counted, places).lines() { text.add("  {line}\n") }
   }
 
   if not canceled.is_empty() { text.add("  canceled: {canceled.join(", ")}\n") }
   text
 }
 
-fn meter_table(terms: [Term]) -> Text {
-  places = places_to_show(Estimate.of(terms))
+fn meter_table(terms: [Term], places: Size) -> Text {
   var ranked = terms.map(term => (term, squared_contribution(term)))
   ranked.sort_with((a, b) => a.1.exceeds(b.1))
 

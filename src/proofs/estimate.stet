@@ -42,22 +42,135 @@ proof fn adding_a_term(
 
   spec last = terms[terms.size - 1]
   spec earlier = terms[..terms.size - 1]
-  spec true_water = last.coefficient.exact().times(last.meter.reading.exact())
-  spec true_square = last.coefficient.exact().times(last.meter.uncertainty.exact()).squared()
+  spec exact_water = last.coefficient.exact().times(last.meter.reading.exact())
+  spec exact_square = last.coefficient.exact().times(last.meter.uncertainty.exact()).squared()
 
-  require before.value.exact().equals(net_water(earlier)), water.exact().equals(true_water)
+  require before.value.exact().equals(net_water(earlier)), water.exact().equals(exact_water)
   require before.variance.exact().equals(sum_of_squares(earlier)),
-    square.exact().equals(true_square)
+    square.exact().equals(exact_square)
   require after.value.exact().equals(before.value.exact().plus(water.exact()))
   require after.variance.exact().equals(before.variance.exact().plus(square.exact()))
 
   claim after.value.exact().equals(net_water(terms))
   claim after.variance.exact().equals(sum_of_squares(terms))
 
-  fraction.equal_sums(before.value.exact(), water.exact(), net_water(earlier), true_water)
+  fraction.equal_sums(before.value.exact(), water.exact(), net_water(earlier), exact_water)
   fraction.equals_is_transitive(
     after.value.exact(),
     before.value.exact().plus(water.exact()),
     net_water(terms),
+  )
+}
+
+// ## A sum over a formula's terms is the sum over all of the network's meters
+
+spec fn water_of(term: Term) -> Fraction {
+  term.coefficient.exact().times(term.meter.reading.exact())
+}
+
+spec fn square_of(term: Term) -> Fraction {
+  term.coefficient.exact().times(term.meter.uncertainty.exact()).squared()
+}
+
+proof fn as_totals(terms: [Term]) {
+  claim net_water(terms) == total(terms.map(term => water_of(term)))
+  claim sum_of_squares(terms) == total(terms.map(term => square_of(term)))
+
+  if terms.size == 0 { return }
+  last = terms.size - 1
+  as_totals(terms[..last])
+  prove terms.map(term => water_of(term))[..last] == terms[..last].map(term => water_of(term))
+  prove terms.map(term => square_of(term))[..last] == terms[..last].map(term => square_of(term))
+}
+
+spec fn is_counted(network: Network, root: NodeId, terms: Map<NodeId, Term>, id: NodeId) -> Bool {
+  (water, square) = (true_water(network, root, id), true_square(network, root, id))
+  term = terms.get(id) else return water.top == 0 and square.top == 0
+  water_of(term).equals(water) and square_of(term).equals(square)
+}
+
+proof fn counting_a_meter(network: Network, root: NodeId, terms: Map<NodeId, Term>, id: NodeId) {
+  require network.reduces_to(root, terms)
+  claim is_counted(network, root, terms, id)
+
+  coefficient = network.coefficient(root, id)
+  listed = listed_coefficient(terms, id)
+  fraction.equal_signs(listed, coefficient)
+  term = terms.get(id) else return
+  (reading, error) = (term.meter.reading.exact(), term.meter.uncertainty.exact())
+  fraction.equal_products(listed, reading, coefficient, reading)
+  fraction.equal_products(listed, error, coefficient, error)
+  (ours, theirs) = (listed.times(error), coefficient.times(error))
+  fraction.equal_products(ours, ours, theirs, theirs)
+}
+
+pub proof fn counting_every_meter(
+  network: Network,
+  root: NodeId,
+  terms: Map<NodeId, Term>,
+  estimate: Estimate,
+) {
+  require network.reduces_to(root, terms)
+  require estimate.value.exact().equals(net_water(terms.values()))
+  require estimate.variance.exact().equals(sum_of_squares(terms.values()))
+  claim estimate.value.exact().equals(true_value(network, root))
+  claim estimate.variance.exact().equals(true_variance(network, root))
+
+  prove every id: NodeId { is_counted(network, root, terms, id) } by {
+    counting_a_meter(network, root, terms, id)
+  }
+
+  (places, listed, ids) = (terms.keys(), terms.values(), range_list(0, network.nodes.size))
+  prove every at, id in places {
+    terms.get(id) == listed[at] and is_counted(network, root, terms, id)
+  }
+
+  prove every id in 0..network.nodes.size {
+    is_counted(network, root, terms, id) and terms.has(id) == places.has(id)
+  }
+
+  as_totals(listed)
+  fraction.leaving_out_zeros(
+    listed.map(term => water_of(term)),
+    places,
+    ids.map(id => true_water(network, root, id)),
+  )
+  fraction.leaving_out_zeros(
+    listed.map(term => square_of(term)),
+    places,
+    ids.map(id => true_square(network, root, id)),
+  )
+  fraction.equals_is_transitive(
+    estimate.value.exact(),
+    net_water(listed),
+    true_value(network, root),
+  )
+  fraction.equals_is_transitive(
+    estimate.variance.exact(),
+    sum_of_squares(listed),
+    true_variance(network, root),
+  )
+}
+
+pub proof fn same_verdict(
+  estimate: Estimate,
+  value: Fraction,
+  variance: Fraction,
+  multiple: Ratio,
+) {
+  require estimate.value.exact().equals(value), estimate.variance.exact().equals(variance)
+  claim true_verdict(estimate.value.exact(), estimate.variance.exact(), multiple)
+    == true_verdict(value, variance, multiple)
+
+  (ours, spread, square) =
+    (estimate.value.exact(), estimate.variance.exact(), multiple.exact().squared())
+  fraction.equal_signs(ours, value)
+  fraction.equal_products(ours, ours, value, value)
+  fraction.equal_products(square, spread, square, variance)
+  fraction.equal_comparisons(
+    ours.squared(),
+    square.times(spread),
+    value.squared(),
+    square.times(variance),
   )
 }
