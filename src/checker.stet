@@ -99,6 +99,9 @@ pub fn check(source: Str, take chosen_multiple: Ratio? = none) -> Model {
     (old chosen_multiple else script.thresholds.first()?.multiple) == result.multiple
   }
 
+  // No file is refused without a reason.
+  claim if fails problems { not problems.list.is_empty() }
+
   // Each missing reading gets an error at its place, whatever else is wrong with the formulas.
   claim if fails problems and parser.parse(source) returns script {
     points_to_missing_readings(problems.list, script.definitions)

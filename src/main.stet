@@ -41,6 +41,10 @@ fn read_source(file: cli.FileOrDash?) -> Text {
 }
 
 fn print_report(model: checker.Model, should_explain: Bool) {
+  claim if succeeds {
+    io.printed() is some(printed) and printed.starts_with(report.summary(model))
+  }
+
   io.with_stdout(print => {
     print(report.summary(model))
     if should_explain {
@@ -52,6 +56,12 @@ fn print_report(model: checker.Model, should_explain: Bool) {
 fn main() -> u8 {
   // No balance is printed unless the whole file has passed its checks.
   claim before io.with_stdout(_) { checker.check returned _ }
+  claim never uses Stdout except [print_report, cli.read, cli.report]
+
+  // A file that's refused ends with its own exit code, and none of its problems is kept back.
+  claim every checker.check failed problems {
+    result == invalid_file and io.print_error.calls.size == problems.list.size
+  }
 
   options = cli.read<Options>("waterbalance") catch e { return cli.report(e) }
   source = read_source(options.file) catch e {

@@ -4,6 +4,7 @@ import ./checker { Balance, Model }
 import ./decimals
 import ./estimate { Estimate, Verdict, squared_contribution }
 import ./network { Term }
+import ./ratio { Ratio }
 
 table verdict_text(verdict: Verdict) -> Str {
   :loss            => "LOSS"
@@ -11,27 +12,72 @@ table verdict_text(verdict: Verdict) -> Str {
   :gain            => "gain: check the meters"
 }
 
+// Whether a row has the balance's name and unit, its true figures rounded, and its true verdict.
+spec fn is_true_row(cells: [Text], model: Model, balance: Balance) -> Bool {
+  opaque
+  [name, value, uncertainty, threshold, unit, verdict] = cells else return false
+  name == balance.name
+    and unit == "{balance.quantity.unit}"
+    and (verdict == "LOSS") == (model.true_verdict(balance) == :loss)
+    and (verdict == "not significant") == (model.true_verdict(balance) == :not_significant)
+    and any estimate: Estimate {
+      estimate.value.exact().equals(model.true_value(balance))
+        and estimate.variance.exact().equals(model.true_variance(balance))
+        and if figures(estimate, model.multiple) returns rounded {
+          rounded == (value, uncertainty, threshold)
+        }
+    }
+}
+
 // A table with a row for each balance, and a count of the losses.
 pub fn summary(model: Model) -> Text {
+  claim before unicode.format_table(cells, _) {
+    cells.size == model.balances.size + 1
+      and every at, balance in model.balances { is_true_row(cells[at + 1], model, balance) }
+  }
+
+  claim last unicode.format_table returned laid_out and result.starts_with(laid_out)
+
   var rows: List<List<Text>> = [["balance", "value", "uncertainty", "threshold", "unit", "verdict"]]
   var losses = 0
-  for balance in model.balances {
-    (estimate, verdict) = model.assess(balance)
+  for done, balance in model.balances {
+    invariant rows.size == done + 1
+      and every at in 0..done { is_true_row(rows[at + 1], model, model.balances[at]) }
+    invariant losses == model.balances[..done].count(each => model.true_verdict(each) == :loss)
+
+    (cells, verdict) = row(model, balance)
     if verdict == :loss { losses += 1 }
-    places = places_to_show(estimate)
-    rows.push([
-      balance.name,
-      decimals.fixed(estimate.value, places),
-      "± {decimals.fixed_root(estimate.variance, places)}",
-      decimals.fixed_root(estimate.squared_threshold(model.multiple), places),
-      "{balance.quantity.unit}",
-      verdict_text(verdict),
-    ])
+    rows.push(cells)
   }
 
   table = unicode.format_table(rows, [:left, :right, :right, :right])
+  "{table}\n{footer(model, losses)}\n"
+}
+
+fn row(model: Model, balance: Balance) -> (List<Text>, Verdict) {
+  claim is_true_row(result.0, model, balance) and result.1 == model.true_verdict(balance)
+
+  (estimate, verdict) = model.assess(balance)
+  (value, uncertainty, threshold) = figures(estimate, model.multiple)
+  unit = "{balance.quantity.unit}"
+  ([balance.name, value, uncertainty, threshold, unit, verdict_text(verdict)], verdict)
+}
+
+// The value, the uncertainty and the threshold, rounded alike.
+fn figures(estimate: Estimate, multiple: Ratio) -> (Text, Text, Text) {
+  places = places_to_show(estimate)
+  (
+    decimals.fixed(estimate.value, places),
+    "± {decimals.fixed_root(estimate.variance, places)}",
+    decimals.fixed_root(estimate.squared_threshold(multiple), places),
+  )
+}
+
+fn footer(model: Model, losses: Int) -> Text {
+  proved require losses == model.balances.count(each => model.true_verdict(each) == :loss)
+
   count = "{losses} of {model.balances.size.with_noun("balance", "balances")}"
-  "{table}\nFlagged for a loss above {decimals.exact(model.multiple)} × its uncertainty: {count}.\n"
+  "Flagged for a loss above {decimals.exact(model.multiple)} × its uncertainty: {count}."
 }
 
 // The uncertainty decides how many digits mean anything. If there's none, the value does.

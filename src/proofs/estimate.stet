@@ -31,6 +31,17 @@ pub proof fn flags_losses_above_the_threshold(
   }
 }
 
+// However poor a meter between two districts is, it can't blur their combined balance.
+pub proof fn shared_meter_adds_no_uncertainty(network: Network, both: NodeId, link: NodeId) {
+  require network.nodes.get(both) is some(:sum(north, south))
+    and network.coefficient(north, link).equals(network.coefficient(south, link).times(whole(-1)))
+  claim if network.reduce(both) returns terms and terms.get(link) is some(term) {
+    water_of(term).top == 0 and square_of(term).top == 0
+  }
+
+  prove network.coefficient(both, link).top == 0
+}
+
 proof fn adding_a_term(
   terms: [Term],
   before: Estimate,
