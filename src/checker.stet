@@ -170,8 +170,7 @@ fn build_all(definitions: [Definition], edit network: Network, edit found: List<
 
   var known: Known = Map()
   for position in names.dependency_order(definitions, edit found) {
-    invariant (old found).is_prefix_of(found) and are_in(known, network)
-    invariant if found.is_empty() { have_distinct_names(definitions) }
+    // Each name so far means what its definition says, and came after all that it uses.
     invariant if have_distinct_names(definitions) { is_sound_so_far(definitions, network, known) }
 
     definition = definitions[position]

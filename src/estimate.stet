@@ -53,7 +53,7 @@ pub fn Estimate.of(by_meter: Map<NodeId, Term>) -> Estimate {
   for at, term in terms {
     // The totals so far are those of the terms so far.
     invariant value.exact().equals(net_water(terms[..at]))
-    invariant variance.exact().equals(sum_of_squares(terms[..at]))
+      and variance.exact().equals(sum_of_squares(terms[..at]))
 
     water = term.coefficient.times(term.meter.reading)
     square = squared_contribution(term)

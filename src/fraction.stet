@@ -63,12 +63,7 @@ pub proof fn equal_sums(a: Fraction, b: Fraction, c: Fraction, d: Fraction) {
 pub proof fn sum_of_equals(sum: Fraction, a: Fraction, b: Fraction, c: Fraction, d: Fraction) {
   require sum.equals(a.plus(b)), a.equals(c), b.equals(d)
   claim sum.equals(c.plus(d))
-
-  equal_sums(a, b, c, d)
-  equals_is_transitive(sum, a.plus(b), c.plus(d))
 }
-
-pub proof fn products_commute(a: Fraction, b: Fraction) { claim a.times(b) == b.times(a) }
 
 pub proof fn equal_products(a: Fraction, b: Fraction, c: Fraction, d: Fraction) {
   require a.equals(c), b.equals(d)
@@ -84,9 +79,6 @@ pub proof fn product_of_equals(
 ) {
   require product.equals(a.times(b)), a.equals(c), b.equals(d)
   claim product.equals(c.times(d))
-
-  equal_products(a, b, c, d)
-  equals_is_transitive(product, a.times(b), c.times(d))
 }
 
 pub proof fn equal_signs(a: Fraction, b: Fraction) {
@@ -97,8 +89,6 @@ pub proof fn equal_signs(a: Fraction, b: Fraction) {
 pub proof fn equal_inverses(a: Fraction, b: Fraction) {
   require a.equals(b)
   claim a.inverse().equals(b.inverse())
-
-  equal_signs(a, b)
 }
 
 pub proof fn sums_regroup(a: Fraction, b: Fraction, c: Fraction) {
@@ -134,9 +124,6 @@ pub proof fn square_of_product(a: Fraction, b: Fraction) {
 pub proof fn equal_comparisons(a: Fraction, b: Fraction, c: Fraction, d: Fraction) {
   require a.equals(c), b.equals(d)
   claim a.exceeds(b) == c.exceeds(d)
-
-  prove a.exceeds(b) == a.exceeds(d)
-  prove a.exceeds(d) == c.exceeds(d)
 }
 
 // Neither the order of a total's parts matters, nor whether its zeros are left out.
@@ -178,14 +165,9 @@ proof fn taking_out_a_part(parts: [Fraction], at: Int) {
 
   last = parts.size - 1
   earlier = parts[..last]
-  if at == last {
-    prove parts.with_item_at(at, whole(0))[..last] == earlier
-    prove total(earlier).plus(whole(0)) == total(earlier)
-  } else {
+  if at < last {
     others = earlier.with_item_at(at, whole(0))
-    prove parts.with_item_at(at, whole(0))[..last] == others
     taking_out_a_part(earlier, at)
     equal_sums(total(earlier), parts[last], total(others).plus(parts[at]), parts[last])
-    sums_regroup(total(others), parts[at], parts[last])
   }
 }

@@ -49,7 +49,6 @@ fn index_by_name(definitions: [Definition], edit problems: List<Problem>) -> Map
   var positions = Map<Text, Int>()
   for position, definition in definitions {
     invariant every earlier in 0..position { positions.has(definitions[earlier].name) }
-    invariant if problems.is_empty() { have_distinct_names(definitions[..position]) }
 
     if positions.get(definition.name) is some(earlier) {
       message = "`{definition.name}` is already defined, on line {definitions[earlier].span.line}"

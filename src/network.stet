@@ -36,9 +36,7 @@ pub fn Network.add(edit self, take node: Node) -> NodeId {
   claim @nodes == old @nodes + [node] and result == old @nodes.size
   claim @extends(old self)
 
-  spec earlier = self
   @nodes.push(node)
-  proof adding_nodes(earlier, self)
   @nodes.size - 1
 }
 

@@ -260,8 +260,6 @@ fn scale(edit network: Network, value: Value, factor: Ratio) -> Value {
   // Every coefficient is multiplied by the factor, and the unit is kept.
   claim every meter: NodeId {
     result.amount(network, meter).equals(value.amount(old network, meter).times(factor.exact()))
-  } by {
-    fraction.products_commute(value.amount(old network, meter).size, factor.exact())
   }
 
   match value {
@@ -289,10 +287,6 @@ fn convert(edit network: Network, value: Value, unit: Unit, span: Span) -> Value
   prove every meter: NodeId {
     size = network.coefficient(water.node, meter)
     factor.exact().times(size).equals(size.times(ratio))
-  } by {
-    size = network.coefficient(water.node, meter)
-    fraction.products_commute(size, factor.exact())
-    fraction.equal_products(size, factor.exact(), size, ratio)
   }
 
   :water(Quantity { node: network.add(:scaled(factor, water.node)), unit })

@@ -58,7 +58,6 @@ pub fn Unit.factor_to(self, target: Unit) -> Ratio? {
   if @is_flow() != target.is_flow() { return none }
   (from, to) = (@size(), target.size())
   factor = from.divided_by(to) else panic("no unit has a size of zero")
-  proof fraction.equal_inverses(to.exact(), target.exact_size())
   proof fraction.product_of_equals(
     factor.exact(),
     from.exact(),

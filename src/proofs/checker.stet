@@ -32,12 +32,6 @@ proof fn still_running(growth: Growth, steps: [Step]) {
     earlier = Scope { network: growth.network, known: growth.known, meter }
     later = Scope { network: growth.later_network, known: growth.later_known, meter }
     if earlier.run(steps) is :stack(_) { later.run(steps) == earlier.run(steps) }
-  } by {
-    meaning.widening(
-      Scope { network: growth.network, known: growth.known, meter },
-      Scope { network: growth.later_network, known: growth.later_known, meter },
-      steps,
-    )
   }
 }
 
@@ -46,11 +40,6 @@ proof fn staying_built(definition: Definition, growth: Growth) {
   claim is_built(definition, growth.later_network, growth.later_known)
 
   if definition.body is :formula(formula) { still_running(growth, formula.steps) }
-  prove growth.known.has(definition.name)
-  prove is_honored(definition, growth.later_network, growth.later_known)
-  prove every name: Text {
-    if definition.mentions(name) { growth.known.has(name) }
-  }
 }
 
 spec fn is_ready(definition: Definition, quantity: Quantity, growth: Growth) -> Bool {
@@ -79,11 +68,6 @@ proof fn becoming_built(definition: Definition, quantity: Quantity, growth: Grow
       Scope { network: growth.network, known: growth.known, meter: 0 },
       formula.steps,
     )
-  }
-
-  prove is_honored(definition, growth.later_network, growth.later_known)
-  prove every name: Text {
-    if definition.mentions(name) { growth.known.has(name) }
   }
 }
 
@@ -130,9 +114,6 @@ proof fn ranks_fall(script: Script, network: Network, known: Known, chain: [Text
   require chain.size >= 2, every at in 1..chain.size { script.uses(chain[at - 1], chain[at]) }
   claim rank(known, chain[chain.size - 1]) < rank(known, chain[0])
 
-  (user, used) = (chain[chain.size - 2], chain[chain.size - 1])
-  prove script.uses(user, used)
-  prove rank(known, used) < rank(known, user)
   if chain.size > 2 { ranks_fall(script, network, known, chain[..chain.size - 1]) }
 }
 

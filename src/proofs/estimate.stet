@@ -23,6 +23,8 @@ pub proof fn flags_losses_above_the_threshold(
   if value.top >= 0 { fraction.squaring_keeps_comparison(value, limit) }
   if not uncertainty.squared().exceeds(variance) {
     fraction.scaling_keeps_comparison(square, uncertainty.squared(), variance)
+
+    // A value that's above the true threshold is above this lower one too.
     fraction.comparisons_chain(value.squared(), square.times(variance), limit.squared())
   }
 
@@ -90,8 +92,6 @@ proof fn as_totals(terms: [Term]) {
   if terms.size == 0 { return }
   last = terms.size - 1
   as_totals(terms[..last])
-  prove terms.map(term => water_of(term))[..last] == terms[..last].map(term => water_of(term))
-  prove terms.map(term => square_of(term))[..last] == terms[..last].map(term => square_of(term))
 }
 
 spec fn is_counted(network: Network, root: NodeId, terms: Map<NodeId, Term>, id: NodeId) -> Bool {
@@ -106,7 +106,6 @@ proof fn counting_a_meter(network: Network, root: NodeId, terms: Map<NodeId, Ter
 
   coefficient = network.coefficient(root, id)
   listed = listed_coefficient(terms, id)
-  fraction.equal_signs(listed, coefficient)
   term = terms.get(id) else return
   (reading, error) = (term.meter.reading.exact(), term.meter.uncertainty.exact())
   fraction.equal_products(listed, reading, coefficient, reading)
@@ -176,7 +175,6 @@ pub proof fn same_verdict(
   (ours, spread, square) =
     (estimate.value.exact(), estimate.variance.exact(), multiple.exact().squared())
   fraction.equal_signs(ours, value)
-  fraction.equal_products(ours, ours, value, value)
   fraction.equal_products(square, spread, square, variance)
   fraction.equal_comparisons(
     ours.squared(),

@@ -18,44 +18,16 @@ pub proof fn combining_equals(
   if not answer.equals(combined(operator, a, b)) { return }
   match operator {
     :add => fraction.sum_of_equals(answer.size, a.size, b.size, c.size, d.size)
-    :subtract => {
-      fraction.equal_products(b.size, whole(-1), d.size, whole(-1))
-      fraction.sum_of_equals(
-        answer.size,
-        a.size,
-        b.size.times(whole(-1)),
-        c.size,
-        d.size.times(whole(-1)),
-      )
-    }
+    :subtract => {}
     :multiply => if a.unit is none {
       fraction.product_of_equals(answer.size, b.size, a.size, d.size, c.size)
     } else {
       fraction.product_of_equals(answer.size, a.size, b.size, c.size, d.size)
     }
     :divide => {
-      fraction.equal_inverses(b.size, d.size)
       fraction.product_of_equals(answer.size, a.size, b.size.inverse(), c.size, d.size.inverse())
     }
   }
-}
-
-pub proof fn staying_stuck(scope: Scope, steps: [Step], count: Int) {
-  require 0 <= count <= steps.size, scope.run(steps[..count]) is :stuck(_)
-  claim scope.run(steps) == scope.run(steps[..count])
-
-  if count < steps.size { staying_stuck(scope, steps[..steps.size - 1], count) }
-}
-
-// More names and more nodes don't change what a sound formula comes to.
-pub proof fn widening(narrow: Scope, wide: Scope, steps: [Step]) {
-  require every name, quantity in narrow.known {
-    wide.known.get(name) == quantity and wide.amount(quantity) == narrow.amount(quantity)
-  }
-
-  claim if narrow.run(steps) is :stack(_) { wide.run(steps) == narrow.run(steps) }
-
-  if steps.size > 0 { widening(narrow, wide, steps[..steps.size - 1]) }
 }
 
 pub proof fn names_are_known(scope: Scope, steps: [Step]) {

@@ -332,35 +332,3 @@ proof fn owing_the_same(network: Network, visit: Visit, after: Weights) {
     )
   }
 }
-
-// ## Adding nodes
-
-proof fn later_nodes_change_nothing(earlier: Network, later: Network, id: NodeId, meter: NodeId) {
-  require earlier.nodes.is_prefix_of(later.nodes), id < earlier.nodes.size
-  claim later.coefficient(id, meter) == earlier.coefficient(id, meter)
-  decreases id
-
-  match earlier.nodes[id] {
-    :meter(_) => {}
-    :sum(left, right) => {
-      later_nodes_change_nothing(earlier, later, left, meter)
-      later_nodes_change_nothing(earlier, later, right, meter)
-    }
-    :scaled(_, operand) => later_nodes_change_nothing(earlier, later, operand, meter)
-  }
-}
-
-proof fn adding_nodes(earlier: Network, later: Network) {
-  require earlier.nodes.is_prefix_of(later.nodes)
-  claim later.extends(earlier)
-
-  prove every id: NodeId {
-    every meter: NodeId {
-      if id < earlier.nodes.size {
-        later.coefficient(id, meter) == earlier.coefficient(id, meter)
-      }
-    }
-  } by {
-    later_nodes_change_nothing(earlier, later, id, meter)
-  }
-}

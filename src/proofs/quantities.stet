@@ -104,7 +104,6 @@ proof fn same_step(
   if kept < 0 or operand_count(action) == 0 { return }
   top = stack.size - 1
   last = stack[top].amount(network, scope.meter)
-  prove last.equals(amounts[top])
   if action is :apply(operator) {
     left = stack[top - 1].amount(network, scope.meter)
     meaning.combining_equals(operator, left, last, amounts[top - 1], amounts[top], answer)
@@ -143,10 +142,6 @@ proof fn stepping(scope: Scope, before: Progress, network: Network, stack: [Valu
     action,
     stack[kept].amount(network, scope.meter),
   )
-  next = scope.after(amounts, action) else return
-  prove scope.run(before.steps[..before.at + 1]) == :stack(next)
-  prove every at in 0..kept { stack[at] == before.stack[at] and next[at] == amounts[at] }
-  prove mirrors(network, scope.meter, stack, next)
 }
 
 proof fn stopping(scope: Scope, before: Progress) {
@@ -162,9 +157,4 @@ proof fn stopping(scope: Scope, before: Progress) {
     size: whole(0),
     unit: none,
   })
-
-  if scope.after(amounts, step.action) is none {
-    prove scope.run(before.steps[..before.at + 1]) == :stuck(step.span)
-    meaning.staying_stuck(scope, before.steps, before.at + 1)
-  }
 }
