@@ -107,6 +107,9 @@ pub fn check(source: Str, take chosen_multiple: Ratio? = none) -> Model {
     points_to_missing_readings(problems.list, script.definitions)
   }
 
+  // So does each mistake that's found in a formula, such as a mismatch of units.
+  claim every quantities.build failed mistake { fails problems and problems.list.has(mistake) }
+
   script = parser.parse(source)
   var found = missing_readings(script.definitions), network = Network()
   known = build_all(script.definitions, edit network, edit found)
@@ -164,6 +167,7 @@ fn missing_readings(definitions: [Definition]) -> List<Problem> {
 // Returns what each name stands for, apart from those that have a problem or depend on one.
 fn build_all(definitions: [Definition], edit network: Network, edit found: List<Problem>) -> Known {
   claim (old found).is_prefix_of(found)
+  claim every quantities.build failed mistake { found.has(mistake) }
   claim if found.is_empty() {
     have_distinct_names(definitions) and is_sound_so_far(definitions, network, result)
   }

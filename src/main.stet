@@ -58,6 +58,9 @@ fn main() -> u8 {
   claim before io.with_stdout(_) { checker.check returned _ }
   claim never uses Stdout except [print_report, cli.read, cli.report]
 
+  // A file that's accepted is reported on.
+  claim after checker.check(_, _) returned _ { print_report called }
+
   // A file that's refused ends with its own exit code, and none of its problems is kept back.
   claim every checker.check failed problems {
     result == invalid_file and io.print_error.calls.size == problems.list.size
