@@ -178,7 +178,6 @@ fn build_all(definitions: [Definition], edit network: Network, edit found: List<
     invariant if have_distinct_names(definitions) { is_sound_so_far(definitions, network, known) }
 
     definition = definitions[position]
-    if known.has(definition.name) { panic("a name came twice in the order") }
     spec earlier_network = network
     spec earlier_known = known
     built: Quantity? = match definition.body {
@@ -195,7 +194,10 @@ fn build_all(definitions: [Definition], edit network: Network, edit found: List<
       }
     }
 
-    if built is some(quantity) { known[definition.name] = quantity }
+    if built is some(quantity) and known.put(definition.name, quantity) is not none {
+      panic("a name came twice in the order")
+    }
+
     proof growing(definitions, position, built, Growth {
       network: earlier_network,
       known: earlier_known,

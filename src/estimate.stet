@@ -48,13 +48,14 @@ pub fn Estimate.of(by_meter: Map<NodeId, Term>) -> Estimate {
   claim result.value.exact().equals(net_water(by_meter.values()))
   claim result.variance.exact().equals(sum_of_squares(by_meter.values()))
 
-  terms = by_meter.values()
+  spec terms = by_meter.values()
   var value = Ratio(0), variance = Ratio(0)
-  for at, term in terms {
+  for at in 0..by_meter.size {
     // The totals so far are those of the terms so far.
     invariant value.exact().equals(net_water(terms[..at]))
       and variance.exact().equals(sum_of_squares(terms[..at]))
 
+    term = by_meter.value_at(at)
     water = term.coefficient.times(term.meter.reading)
     square = squared_contribution(term)
     spec before = Estimate { value, variance }
