@@ -73,21 +73,47 @@ is compounded again and again: a chain of 3,000 such formulas takes about five s
 
 ## What's proved and what's tested
 
-Proved, for every input:
-- Once a formula has been read into sums and scalings, reducing it gives each meter exactly the
-  coefficient that it would have if the formula were written out in full, at any depth.
-- Given those coefficients, the value is the sum of coefficient × reading, and the squared
-  uncertainty is the sum of (coefficient × uncertainty)².
-- Given that value and uncertainty, the verdict is a loss exactly when the value exceeds the
-  multiple times the uncertainty.
-- The step that adds two amounts, which subtraction also uses, succeeds exactly when their units
-  are the same.
-- The report is only printed after the file's checks have passed.
+The proofs start from a file's statements as they were parsed, and end at the rows that are printed.
+They cover every input, but only the runs that finish: that it never crashes is only tested.
 
-Checked on every call: that the common divisor that shortens a fraction really divides it.
+Proved about a report:
+- Each name means what its definition says. Adding, subtracting, negating, multiplying, dividing and
+  `as` give every meter the right coefficient, and the result the right unit, at any depth.
+  src/meaning.stet says what's right.
+- Before rounding, a balance's value is the sum of net coefficient × reading, and its squared
+  uncertainty is the sum of (net coefficient × uncertainty)², with each meter once. A meter that
+  cancels adds nothing to either.
+- Each balance has one row, in the file's order, with its name, its unit and figures that are made
+  from those sums. The row says `LOSS` exactly when the value exceeds the multiple times the
+  uncertainty.
 
-Only tested: reading the file and turning its formulas into sums and scalings; division,
-percentages and unit conversions; finding missing readings, unknown names and circular definitions;
-where errors point; passing results from one proved step to the next; and the report's rounding and
-layout. The tests compare the balances, uncertainties and flags with an independent model on
-generated files, and run the built program on formulas that are nested 100,000 deep.
+Proved about errors:
+- A file with a missing reading, a formula that has mismatched units, or an unknown or repeated name
+  gets no report, even if no balance uses the faulty part.
+- Once every statement parses, each missing reading gets an error. A mistake that's found in a
+  formula's arithmetic or units gets one too, at the first operation that's wrong, and sound
+  arithmetic is never blamed.
+- A file that's refused has at least one error, prints a message for each, and exits with 1.
+
+Proved about numbers in a statement:
+- A reading, a factor or a multiple is exactly the decimal that's written, and `± 2%` is two
+  hundredths of the amount that it's applied to.
+
+Checked on every call, with a crash if it's false:
+- That every definition was worked out, and just once. Given that check, it's proved that a file
+  with a circular definition gets no report. Finding the cycle, to give an error, is only tested.
+- That the common divisor that shortens a fraction really divides it.
+
+Only tested:
+- Parsing: statements, precedence, units' names and the command line. That includes that a
+  percentage is applied to the reading's size, and that an uncertainty is in its reading's unit.
+- The size of each unit, and telling balances from other formulas, which the claims take from the
+  code.
+- That a sound file is accepted as a whole.
+- The line, column and wording of each error.
+- Rounding the three figures, the table's layout, its last line, and `--explain`.
+
+The tests compare every figure and verdict with an exact, independent model, on drawn files that use
+the whole language (src/drawn.tests). They plant ten kinds of fault in such files, and check where
+each error points (src/faults.tests). They compare the search for cycles with a plain one, and run
+the built program on formulas that are nested 100,000 deep.
