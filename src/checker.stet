@@ -127,7 +127,7 @@ pub fn check(source: Str, take chosen_multiple: Ratio? = none) -> Model {
   if not found.is_empty() { fail Problems(found) }
 
   // The library's search for cycles isn't proved. One that it missed would leave a name unbuilt.
-  if not script.definitions.all(definition => known.has(definition.name)) {
+  if known.size < script.definitions.size {
     panic("a definition was left out, though it has no problem")
   }
 
@@ -168,6 +168,7 @@ fn missing_readings(definitions: [Definition]) -> List<Problem> {
 fn build_all(definitions: [Definition], edit network: Network, edit found: List<Problem>) -> Known {
   claim (old found).is_prefix_of(found)
   claim every quantities.build failed mistake { found.has(mistake) }
+  claim result.size <= count_known(definitions, result)
   claim if found.is_empty() {
     have_distinct_names(definitions) and is_sound_so_far(definitions, network, result)
   }
@@ -176,6 +177,7 @@ fn build_all(definitions: [Definition], edit network: Network, edit found: List<
   for position in names.dependency_order(definitions, edit found) {
     // Each name so far means what its definition says, and came after all that it uses.
     invariant if have_distinct_names(definitions) { is_sound_so_far(definitions, network, known) }
+    invariant known.size <= count_known(definitions, known)
 
     definition = definitions[position]
     spec earlier_network = network
@@ -198,6 +200,7 @@ fn build_all(definitions: [Definition], edit network: Network, edit found: List<
       panic("a name came twice in the order")
     }
 
+    proof counting_more(definitions, position, earlier_known, known)
     proof growing(definitions, position, built, Growth {
       network: earlier_network,
       known: earlier_known,

@@ -109,6 +109,24 @@ proof fn growing(definitions: [Definition], position: Int, built: Quantity?, gro
   }
 }
 
+spec fn count_known(definitions: [Definition], known: Known) -> Int {
+  definitions.count(definition => known.has(definition.name))
+}
+
+proof fn counting_more(definitions: [Definition], position: Int, earlier: Known, later: Known) {
+  require every name, _ in earlier { later.has(name) }
+  claim count_known(definitions, earlier) <= count_known(definitions, later)
+  claim if definitions.get(position) is some(added)
+      and later.has(added.name)
+      and not earlier.has(added.name) {
+    count_known(definitions, earlier) < count_known(definitions, later)
+  }
+
+  if definitions.size > 0 {
+    counting_more(definitions[..definitions.size - 1], position, earlier, later)
+  }
+}
+
 proof fn ranks_fall(script: Script, network: Network, known: Known, chain: [Text]) {
   require every definition in script.definitions { is_built(definition, network, known) }
   require chain.size >= 2, every at in 1..chain.size { script.uses(chain[at - 1], chain[at]) }

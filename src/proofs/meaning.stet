@@ -25,6 +25,7 @@ pub proof fn combining_equals(
       fraction.product_of_equals(answer.size, a.size, b.size, c.size, d.size)
     }
     :divide => {
+      // Dividing is multiplying by the inverse.
       fraction.product_of_equals(answer.size, a.size, b.size.inverse(), c.size, d.size.inverse())
     }
   }
