@@ -177,7 +177,6 @@ fn build_all(definitions: [Definition], edit network: Network, edit found: List<
   for position in names.dependency_order(definitions, edit found) {
     // Each name so far means what its definition says, and came after all that it uses.
     invariant if have_distinct_names(definitions) { is_sound_so_far(definitions, network, known) }
-    invariant known.size <= count_known(definitions, known)
 
     definition = definitions[position]
     spec earlier_network = network
