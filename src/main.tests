@@ -143,6 +143,24 @@ test "a file from Windows is read, and a byte that isn't UTF-8 is pointed out" w
   })
 }
 
+test "a name is the same whether its accent is stored with its letter or after it" with scenarios {
+  (joined, apart) = ("br\u{fc}cke", "bru\u{308}cke")
+  districts = """
+    balance town = north + south
+    meter works = 100 m3 ± 3 m3
+    meter homes = 80 m3 ± 4 m3
+    meter {joined} = 90 m3 ± 9 m3
+    formula north = works - {joined}
+    formula south = {apart} - homes
+    """
+  with_tool(() => {
+    twice = run_command("-t 2", input: "{districts}\nmeter {apart} = 90 m3 ± 9 m3")
+    expect (twice.exit_code, twice.stdout) == (1, "")
+    expect twice.stderr.starts_with("<stdin>:7:7: error: `{joined}` is already defined, on line 4")
+    expect first_row("-t 2", districts) == "town 20.00 ± 5.00 10.00 m3 LOSS"
+  })
+}
+
 test "a wrong command line exits with 2" with scenarios {
   with_tool(() => {
     expect run_command("x")
