@@ -4,6 +4,7 @@
 // program passes weights down from a balance.
 import big { Integer }
 import random { Rng }
+import unicode
 
 // ## Exact numbers
 
@@ -177,7 +178,7 @@ pub data File { meters: List<Meter>, definitions: List<Definition>, multiple: Te
 
 // Some differ only by case, some look like keywords or units, and some aren't ASCII.
 const meter_names: List<Text> = ["inlet", "Inlet", "süd", "meters", "L", "_2"]
-const formula_names: List<Text> = ["north", "北区", "ash", "h", "zone_1", "town"]
+const formula_names: List<Text> = ["north", "北区", "ash", "h", "zone_1", "town", "việt", "강남"]
 
 pub fn File.draw(edit rng: Rng) -> File {
   var file = File { meters: [], definitions: [], multiple: "{rng.below(4)}.{rng.below(100)}" }
@@ -226,7 +227,8 @@ pub fn File.balances(self) -> List<Definition> {
   @definitions.filter(each => each.keyword == :balance)
 }
 
-// Writes the file, with comments, tabs, and statements that run over several lines.
+// Writes the file, with comments, tabs, and statements that run over several lines. Each time that
+// a name comes up, its accents may be stored with their letters or after them.
 pub fn File.write(self, edit rng: Rng) -> Text {
   var statements = @definitions.map(each => "{each.keyword.name} {each.name} = {each.body}")
   statements.insert(rng.below(statements.size + 1), "threshold {@multiple}")
@@ -235,7 +237,7 @@ pub fn File.write(self, edit rng: Rng) -> Text {
   for statement in statements {
     for word in statement.words() {
       gap = if rng.chance(0.9) { " " } else { pick(edit rng, ["\t", "\n  ", "# ± 5 - inlet\n"]) }
-      text.add("{word}{gap}")
+      text.add("{if rng.chance(0.5) { unicode.nfd(word) } else { word }}{gap}")
     }
 
     text.add(pick(edit rng, ["\n", "\r\n", "\n\n# meter north = ?\n "]))
