@@ -34,6 +34,8 @@
 - A plain number can't be added to a meter or be a formula by itself. A fixed allowance is declared
   as a meter, with `± 0%` if it's exact.
 - `meter`, `formula`, `balance`, `threshold` and `as` can't be names.
+- A name is the same whether an accent is stored with its letter or after it. Letters from different
+  alphabets differ even if they look alike.
 - It's an error to define a name twice, to set the threshold twice, or to have no balance.
 - Mistakes within a statement's own text come first, one for each statement. Once there are none,
   missing readings and problems with names and formulas are reported together, in the file's order.

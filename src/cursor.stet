@@ -1,4 +1,5 @@
 // Reads the tokens of one statement in order, and words the errors for those that don't fit.
+import unicode
 import ./lexer { Kind, Token }
 import ./problems { Problem, Span }
 import ./ratio { Ratio, decimal_value }
@@ -42,6 +43,10 @@ pub fn Cursor.read(edit self, kind: Kind, wanted: Str) -> Text {
 pub fn Cursor.read_end(self, wanted: Str) {
   if @peek() is not none { fail @unexpected(wanted) }
 }
+
+// An accent may be stored with its letter or after it, and the analyst can't see which. This gives
+// both the same text, so names can be compared with `==`.
+pub fn Cursor.read_name(edit self, wanted: Str) -> Text { unicode.nfc(@read(:word, wanted)) }
 
 pub fn Cursor.read_number(edit self, wanted: Str) -> Ratio {
   spec unread = (old self).rest()

@@ -58,7 +58,7 @@ fn Yard.read_operand(edit self, edit input: Cursor) {
 
   wanted = "a name, a number or `(`"
   action: Action = if input.peek()?.kind == :word {
-    :name(input.read(:word, wanted))
+    :name(input.read_name(wanted))
   } else {
     :number(input.read_number(wanted))
   }

@@ -60,7 +60,7 @@ fn read_threshold(edit input: Cursor) -> Threshold {
 
 // balance north = inlet - homes
 fn read_formula(edit input: Cursor, is_balance: Bool) -> Definition {
-  name = input.read(:word, "a name")
+  name = input.read_name("a name")
   span = input.last_span()
   _ = input.read(:equals, "`=`")
   Definition {
@@ -72,7 +72,7 @@ fn read_formula(edit input: Cursor, is_balance: Bool) -> Definition {
 
 // meter inlet = 1250 m3 ± 2%
 fn read_meter(edit input: Cursor) -> Definition {
-  name = input.read(:word, "a name")
+  name = input.read_name("a name")
   span = input.last_span()
   if input.peek() is not none { _ = input.read(:equals, "`=`") }
   Definition { name, span, body: read_measurement(edit input, name) }
