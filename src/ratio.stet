@@ -64,7 +64,12 @@ pub fn Ratio.abs(self) -> Ratio { Ratio { top: @top.abs(), bottom: @bottom } }
 pub fn Ratio.plus(self, other: Ratio) -> Ratio {
   claim result.exact().equals(@exact().plus(other.exact()))
 
-  in_lowest_terms(@top.mul(other.bottom).add(other.top.mul(@bottom)), @bottom.mul(other.bottom))
+  // Only what the denominators share can cancel. Reducing by just that is much quicker than
+  // reducing the whole sum, if one of them is long, as a running total's is.
+  shared = @bottom.magnitude.gcd(other.bottom.magnitude).to_integer()
+  (ours, theirs) = (divide_exactly(@bottom, shared), divide_exactly(other.bottom, shared))
+  sum = in_lowest_terms(@top.mul(theirs).add(other.top.mul(ours)), shared)
+  Ratio { top: sum.top, bottom: sum.bottom.mul(ours).mul(theirs) }
 }
 
 pub fn Ratio.times(self, other: Ratio) -> Ratio {
