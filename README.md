@@ -68,8 +68,15 @@ the term before it: `a - b as m3` converts `b`, and `(a - b) as ML` converts the
 can't be converted to a flow.
 
 All arithmetic is in exact fractions, and only the printed figures are rounded. There's no limit on
-nesting, and 200,000 meters take about two seconds. Exact numbers do grow if a factor such as 0.97
-is compounded again and again: a chain of 3,000 such formulas takes about five seconds.
+nesting, and 200,000 meters take about two seconds. Three kinds of file are slower:
+
+| The file has | About two seconds | About a minute |
+|-|-|-|
+| a different divisor for each meter, as in `c17 / 0.973124` | 20,000 meters | 100,000 or more |
+| a chain of formulas that each scale the last, as by 0.97 | 3,000 formulas | 10,000 |
+| a chain of balances that each add to the last, as running totals do | 1,500 balances | 8,000 |
+
+Each balance is worked out afresh from its meters, so make a step a `formula` if it needn't be shown.
 
 ## What's proved and what's tested
 
@@ -83,37 +90,41 @@ Proved about a report:
 - Before rounding, a balance's value is the sum of net coefficient × reading, and its squared
   uncertainty is the sum of (net coefficient × uncertainty)², with each meter once. A meter that
   cancels adds nothing to either.
-- Each balance has one row, in the file's order, with its name, its unit and figures that are made
-  from those sums. The row says `LOSS` exactly when the value exceeds the multiple times the
-  uncertainty.
+- Each balance has one row, in the file's order, with its name and its unit. The row says `LOSS`
+  exactly when the value exceeds the multiple times the uncertainty. Turning the sums into the
+  row's three figures is only tested.
 
 Proved about errors:
-- A file with a missing reading, a formula that has mismatched units, or an unknown or repeated name
-  gets no report, even if no balance uses the faulty part.
+- A file with a missing reading or a repeated name gets no report, even if no balance uses the
+  faulty part.
 - Once every statement parses, each missing reading gets an error. A mistake that's found in a
   formula's arithmetic or units gets one too, at the first operation that's wrong, and sound
   arithmetic is never blamed.
 - A file that's refused has at least one error, prints a message for each, and exits with 1.
 
-Proved about numbers in a statement:
-- A reading, a factor or a multiple is exactly the decimal that's written, and `± 2%` is two
-  hundredths of the amount that it's applied to.
+Proved about numbers:
+- A decimal is read exactly. A meter's reading and a `threshold` line's multiple are the numbers
+  that are written there.
 
 Checked on every call, with a crash if it's false:
 - That every definition was worked out, and just once. Given that check, it's proved that a file
-  with a circular definition gets no report. Finding the cycle, to give an error, is only tested.
+  with a circular definition, an unknown name or a formula with mismatched units gets no report,
+  even if no balance uses the faulty part. Finding the cycle or the unknown name, to give an error,
+  is only tested.
 - That the common divisor that shortens a fraction really divides it.
 
 Only tested:
-- Parsing: statements, precedence, units' names and the command line. That includes that a
-  percentage is applied to the reading's size, and that an uncertainty is in its reading's unit.
+- Parsing: statements, names, precedence, units and the command line. That includes that a statement
+  with a mistake stops the report, that an uncertainty is in its reading's unit, and that each
+  uncertainty, factor and `--threshold` is used as it's written.
 - The size of each unit, and telling balances from other formulas, which the claims take from the
   code.
 - That a sound file is accepted as a whole.
 - The line, column and wording of each error.
-- Rounding the three figures, the table's layout, its last line, and `--explain`.
+- The printed figures, with their square roots and rounding, the table's layout, its last line, and
+  `--explain`.
 
 The tests compare every figure and verdict with an exact, independent model, on drawn files that use
 the whole language (src/drawn.tests). They plant ten kinds of fault in such files, and check where
 each error points (src/faults.tests). They compare the search for cycles with a plain one, and run
-the built program on formulas that are nested 100,000 deep.
+the built program on formulas that are nested 100,000 deep, and on sums with 20,000 divisors.
