@@ -7,6 +7,19 @@
 - **Does one error hide every balance, or just those that it touches?** Every balance. A missing
   reading is an error even if its meter is unused or cancels.
 - **What if the analyst chooses no multiple?** That's an error. There's no default.
+- **What ends a line?** Only LF or CR LF. A file with bare CRs is refused, with an error on line 1.
+  A comment runs on past U+2028 or U+0085, which some editors show as a line break, so a term after
+  one is left out with no warning. They could be refused, or be taken as line ends.
+- **Should a formula need a mark to run over several lines?** It needs none. So if just the first
+  line of a formula is commented out, a next line such as `- homes` joins the formula above it, with
+  no warning. Requiring parentheses around such a formula would catch that.
+- **Is `a +-b` the same as `a + -b`?** It's refused, since `+-` is `±`. Accepting it would turn
+  `inlet +- error` into a subtraction with no warning.
+- **May files be joined with `cat`?** Yes, unless a later one begins with a byte-order mark, as some
+  from Windows do. That's refused, and the error points to a character that can't be seen.
+- **Are thousands of balances that build on each other needed?** We take it that they aren't. A year
+  of hourly running totals, all reported, takes over a minute. To be quicker, each would have to
+  reuse the sums of the last, which changes the proved reduction.
 
 ## Rules that must always hold
 1. Each meter counts once in a balance, with its net coefficient. One that leaves a district and
@@ -39,5 +52,6 @@
 - It's an error to define a name twice, to set the threshold twice, or to have no balance.
 - Mistakes within a statement's own text come first, one for each statement. Once there are none,
   missing readings and problems with names and formulas are reported together, in the file's order.
-  A formula that uses a faulty definition isn't blamed, and its units are checked after that's mended.
+  A formula isn't blamed for using a faulty definition. What follows that use is checked once the
+  definition is mended.
 - Balances are reported in the file's order.
