@@ -132,6 +132,55 @@ test "a fault anywhere in a drawn file gets one error, at its place, and no bala
   })
 }
 
+const four_lines = """
+  threshold 2
+  meter works = 1000 m3 +- 12 m3
+  meter link = 900 m3 +- 16 m3
+  meter homes = 90 m3 +- 15 m3
+
+  """
+
+const north_loses = """
+  balance   value  uncertainty  threshold  unit  verdict
+  north    100.00      ± 20.00      40.00  m3    LOSS
+
+  Flagged for a loss above 2 × its uncertainty: 1 of 1 balance.
+
+  """
+
+test "a term after a blank or comment-only line doesn't join the formula above" with scenarios {
+  gap = each("# balance south = link", "# balance south = (link", "#", "  ", "")
+  stderr = """
+    <stdin>:7:3: error: a statement begins with `meter`, `formula`, `balance` or `threshold`; a formula can run past a blank or comment-only line only inside parentheses
+      7 |   - homes
+        |   ^
+
+    """
+  with_tool(() => {
+    expect run_command("", input: "{four_lines}balance north = works - link\n{gap}\n  - homes\n")
+      == CommandResult { exit_code: 1, stderr }
+  })
+}
+
+test "a formula runs over consecutive lines, and past a gap inside parentheses" with scenarios {
+  switched_off = "balance north = (works\n  # - homes\n\n  - link)\n"
+  consecutive =
+    "\n# The north\nbalance north = works # in\n  - link # out\n  - homes\n\n# The end\n"
+  north_is_sound = """
+    balance  value  uncertainty  threshold  unit  verdict
+    north    10.00      ± 25.00      50.00  m3    not significant
+
+    Flagged for a loss above 2 × its uncertainty: 0 of 1 balance.
+
+    """
+  with_tool(() => {
+    expect run_command("", input: four_lines + switched_off)
+      == CommandResult { stdout: north_loses }
+    expect run_command("", input: four_lines + consecutive)
+      == CommandResult { stdout: north_is_sound }
+  })
+}
+
 test "a file from Windows is read, and a byte that isn't UTF-8 is pointed out" with scenarios {
   with_tool(() => {
     write_file("bom", "\u{feff}{district("9").replace("\n", "\r\n")}")
