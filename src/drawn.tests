@@ -227,14 +227,17 @@ pub fn File.balances(self) -> List<Definition> {
   @definitions.filter(each => each.keyword == :balance)
 }
 
+pub fn File.statements(self, edit rng: Rng) -> List<Text> {
+  var statements = @definitions.map(each => "{each.keyword.name} {each.name} = {each.body}")
+  statements.insert(rng.below(statements.size + 1), "threshold {@multiple}")
+  statements
+}
+
 // Writes the file, with comments, tabs, and statements that run over several lines. Each time that
 // a name comes up, its accents may be stored with their letters or after them.
 pub fn File.write(self, edit rng: Rng) -> Text {
-  var statements = @definitions.map(each => "{each.keyword.name} {each.name} = {each.body}")
-  statements.insert(rng.below(statements.size + 1), "threshold {@multiple}")
-
   var text = ""
-  for statement in statements {
+  for statement in @statements(edit rng) {
     for word in statement.words() {
       gap = if rng.chance(0.9) { " " } else { pick(edit rng, ["\t", "\n  ", "# ± 5 - inlet\n"]) }
       text.add("{if rng.chance(0.5) { unicode.nfd(word) } else { word }}{gap}")

@@ -1,7 +1,9 @@
 // These tests run the real main on a simulated machine.
 import random
 import server/scenarios { CommandResult, run_command, start_command, write_file }
+import ./drawn { File }
 import ./faults { Fault, FaultyFile }
+import ./layout { GappedFile }
 
 const town: [u8] = embed "../examples/town.water"
 
@@ -178,6 +180,29 @@ test "a formula runs over consecutive lines, and past a gap inside parentheses" 
       == CommandResult { stdout: north_loses }
     expect run_command("", input: four_lines + consecutive)
       == CommandResult { stdout: north_is_sound }
+  })
+}
+
+test "a gap anywhere in a drawn file changes nothing, or else what follows it is refused" (
+  seed: u64,
+) with scenarios {
+  with_tool(() => {
+    var rng = random.new(seed)
+    statements = File.draw(edit rng).statements(edit rng)
+    plain = run_command("-e", input: statements.join("\n"))
+    for is_careless in [false, true] {
+      file = GappedFile.draw(edit rng, statements, is_careless)
+      outcome = run_command("-e", input: file.source)
+      if file.strays.is_empty() {
+        expect outcome == CommandResult { stdout: plain.stdout }
+        continue
+      }
+
+      expect (outcome.exit_code, outcome.stdout) == (1, "")
+      errors = outcome.stderr.lines().filter(line => line.ends_with("only inside parentheses"))
+      expect errors.size == file.strays.size
+      for at, start in file.strays { expect errors[at].starts_with(start) }
+    }
   })
 }
 
