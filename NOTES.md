@@ -10,9 +10,6 @@
 - **What ends a line?** Only LF or CR LF. A file with bare CRs is refused, with an error on line 1.
   A comment runs on past U+2028 or U+0085, which some editors show as a line break, so a term after
   one is left out with no warning. They could be refused, or be taken as line ends.
-- **Should a formula need a mark to run over several lines?** It needs none. So if just the first
-  line of a formula is commented out, a next line such as `- homes` joins the formula above it, with
-  no warning. Requiring parentheses around such a formula would catch that.
 - **Is `a +-b` the same as `a + -b`?** It's refused, since `+-` is `±`. Accepting it would turn
   `inlet +- error` into a subtraction with no warning.
 - **May files be joined with `cat`?** Yes, unless a later one begins with a byte-order mark, as some
@@ -31,6 +28,8 @@
 4. Amounts in different units are never added or subtracted.
 5. A missing reading, a circular definition or a mismatch of units gives me an error that points to
    its place in my file, and no balance is shown.
+6. Outside parentheses, nothing after a blank or comment-only line ever becomes part of the
+   statement above it.
 
 ## Other rules that a user would notice
 - An uncertainty is taken as given, as one standard uncertainty. A percentage is of the reading's
@@ -54,4 +53,7 @@
   missing readings and problems with names and formulas are reported together, in the file's order.
   A formula isn't blamed for using a faulty definition. What follows that use is checked once the
   definition is mended.
+- If a blank or comment-only line cuts a meter off from its reading, the missing reading is reported
+  at once, with the error for the line that was cut off.
+- A keyword at the start of a line begins a new statement, even if a parenthesis is open.
 - Balances are reported in the file's order.

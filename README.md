@@ -56,8 +56,21 @@ command line or an unreadable file, and 3 if the report couldn't be written.
 | `balance NAME = …` | A formula that's reported. Write what enters minus what leaves or is used, so that a loss is positive. |
 | `threshold 2` | Flag a loss that's more than this many times its uncertainty. There's no default. |
 
-Statements can come in any order. Each begins on a new line and may run over several. `#` begins a
-comment. A name has letters, digits and `_`, and its case matters.
+Statements can come in any order. `#` begins a comment. A name has letters, digits and `_`, and its
+case matters.
+
+Each statement begins on a new line, and may run over consecutive lines, each of which may end in a
+comment. A line that's blank, or holds only a comment, ends the statement unless a parenthesis is
+open there, and what comes next must begin a new one. So to switch off one term, put the formula in
+parentheses:
+
+    balance north = (works
+      # - homes
+      - link)
+
+If you comment out only a formula's first line, the rest is an error. **But if you delete that line
+outright and leave no gap, the rest joins the formula above, with no warning.** A blank line between
+formulas guards against that.
 
 A formula adds and subtracts meters, formulas and balances, multiplies or divides them by plain
 numbers, and groups with parentheses, as in `inlet - 0.4 * (shared - bypass) - estate / 3`.
@@ -80,7 +93,7 @@ Each balance is worked out afresh from its meters, so make a step a `formula` if
 
 ## What's proved and what's tested
 
-The proofs start from a file's statements as they were parsed, and end at the rows that are printed.
+Most proofs start from a file's statements as they were parsed, and end at the rows that are printed.
 They cover every input, but only the runs that finish: that it never crashes is only tested.
 
 Proved about a report:
@@ -101,6 +114,11 @@ Proved about errors:
   formula's arithmetic or units gets one too, at the first operation that's wrong, and sound
   arithmetic is never blamed.
 - A file that's refused has at least one error, prints a message for each, and exits with 1.
+
+Proved about lines:
+- Outside parentheses, no statement that's read skips a line, so nothing after a blank or
+  comment-only line joins the statement above. Finding the words and parentheses, and the line that
+  each is on, is only tested. So is the error for what follows such a line.
 
 Proved about numbers:
 - A decimal is read exactly. A meter's reading and a `threshold` line's multiple are the numbers

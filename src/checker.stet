@@ -160,7 +160,7 @@ fn missing_readings(definitions: [Definition]) -> List<Problem> {
 
   definitions.filter_map(definition => {
     :missing_reading(span) = definition.body else return none
-    Problem { span, message: "missing reading for the meter `{definition.name}`" }
+    syntax.missing_reading(definition.name, span)
   })
 }
 

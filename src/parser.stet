@@ -1,9 +1,10 @@
 // Parses a file's statements. Each begins with a keyword at the start of a line, and runs on until
-// the next one, so a long formula needs no continuation marks.
+// the next one, so a long formula needs no continuation marks. A gap, which is a blank or
+// comment-only line, ends it too, unless a parenthesis is open.
 import ./cursor { Cursor }
 import ./expression
 import ./fraction { Fraction, whole }
-import ./lexer { Token }
+import ./lexer { Keyword, Token }
 import ./network { Meter }
 import ./problems { Problem, Problems }
 import ./ratio { Ratio, decimal_value }
@@ -11,14 +12,26 @@ import ./syntax { Body, Definition, Formula, Script, Threshold }
 import ./units { Unit }
 
 const new_statement = "a new statement on a line of its own"
+const keyword_rule = "a statement begins with `meter`, `formula`, `balance` or `threshold`"
+const gap_rule = "a formula can run past a blank or comment-only line only inside parentheses"
 
 // Fails with the first problem in each statement that has one.
 pub fn parse(source: Str) -> Script {
   tokens = lexer.tokenize(source)
   var script = Script {}, found = List<Problem>(), start = 0
-  for end in 1..=tokens.size {
-    if end < tokens.size and not begins_statement(tokens[end], tokens[end - 1]) { continue }
-    read_statement(tokens[start..end], edit script) catch problem { found.push(problem) }
+  while start < tokens.size {
+    statement = first_statement(tokens[start..])
+    end = start + statement.size
+    if statement[0].kind is :keyword(keyword) {
+      is_cut_off = end < tokens.size and tokens[end].kind is not :keyword(_)
+      read_statement(keyword, statement, is_cut_off, edit script) catch problem {
+        found.push(problem)
+      }
+    } else {
+      message = if start == 0 { Text(keyword_rule) } else { "{keyword_rule}; {gap_rule}" }
+      found.push(Problem { span: statement[0].span, message })
+    }
+
     start = end
   }
 
@@ -26,19 +39,53 @@ pub fn parse(source: Str) -> Script {
   script
 }
 
-fn begins_statement(token: Token, previous: Token) -> Bool {
-  token.kind is :keyword(_) and token.span.line > previous.span.line
+// A `)` that has nothing to close doesn't count against a later `(`.
+spec fn open_parentheses(tokens: [Token]) -> Int {
+  last = tokens.last() else return 0
+  earlier = open_parentheses(tokens[..tokens.size - 1])
+  match last.kind {
+    :open => earlier + 1
+    :close if earlier > 0 => earlier - 1
+    else => earlier
+  }
 }
 
-fn read_statement(tokens: [Token], edit script: Script) {
-  :keyword(keyword) = tokens[0].kind else fail Problem {
-    span: tokens[0].span,
-    message: "a statement begins with `meter`, `formula`, `balance` or `threshold`",
+spec fn has_gaps_only_in_parentheses(tokens: [Token]) -> Bool {
+  every at in 1..tokens.size {
+    tokens[at].span.line <= tokens[at - 1].span.line + 1 or open_parentheses(tokens[..at]) > 0
   }
+}
+
+fn first_statement(tokens: [Token]) -> [Token] {
+  require not tokens.is_empty()
+  claim has_gaps_only_in_parentheses(result)
+
+  var depth = 0
+  for at in 1..tokens.size {
+    invariant depth == open_parentheses(tokens[..at - 1])
+    invariant has_gaps_only_in_parentheses(tokens[..at])
+
+    previous = tokens[at - 1]
+    if previous.kind == :open { depth += 1 }
+    if previous.kind == :close and depth > 0 { depth -= 1 }
+
+    // Only a gap has no tokens, so there's one wherever the tokens skip a line.
+    lines_down = tokens[at].span.line - previous.span.line
+    if lines_down > 1 and depth == 0 { return tokens[..at] }
+    if lines_down > 0 and tokens[at].kind is :keyword(_) { return tokens[..at] }
+  }
+
+  tokens
+}
+
+// A statement `is_cut_off` if a gap ends it, and what follows isn't a new statement.
+fn read_statement(keyword: Keyword, tokens: [Token], is_cut_off: Bool, edit script: Script) {
+  // Outside parentheses, nothing after a gap is ever read as part of the statement above it.
+  proved require has_gaps_only_in_parentheses(tokens)
 
   var input = Cursor(tokens)
   match keyword {
-    :meter => script.definitions.push(read_meter(edit input))
+    :meter => script.definitions.push(read_meter(edit input, is_cut_off))
     :formula => script.definitions.push(read_formula(edit input, is_balance: false))
     :balance => script.definitions.push(read_formula(edit input, is_balance: true))
     :threshold => script.thresholds.push(read_threshold(edit input))
@@ -71,10 +118,13 @@ fn read_formula(edit input: Cursor, is_balance: Bool) -> Definition {
 }
 
 // meter inlet = 1250 m3 ± 2%
-fn read_meter(edit input: Cursor) -> Definition {
+fn read_meter(edit input: Cursor, is_cut_off: Bool) -> Definition {
   name = input.read_name("a name")
   span = input.last_span()
   if input.peek() is not none { _ = input.read(:equals, "`=`") }
+
+  // The checker won't get to report this missing reading, since what follows the gap is an error.
+  if is_cut_off and input.peek() is none { fail syntax.missing_reading(name, input.next_span()) }
   Definition { name, span, body: read_measurement(edit input, name) }
 }
 

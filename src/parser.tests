@@ -25,13 +25,46 @@ test "a reading may be missing in several ways" {
 }
 
 test "a statement runs on until the next keyword" {
-  script = parse("balance a = b  # in\n\n  - c\nformula d = a\n  threshold 1.5")
+  script = parse("balance a = b  # in\n  - c\nformula d = a\n  threshold 1.5")
   expect script.definitions.map(definition => definition.name) == ["a", "d"]
   expect script.definitions[0].body is :formula(first)
     and first.is_balance
     and first.steps.size == 3
   expect script.definitions[1].body is :formula(second) and not second.is_balance
   expect script.thresholds[0].multiple == Ratio.parse("1.5")
+}
+
+fn stray(place: Str) -> Text { "{place}: {keyword_rule}; {gap_rule}" }
+
+test "what follows a gap is one error, as far as the next gap or statement" {
+  expect refusals("balance a = b\n\n - c\n - (d\n\n + e)\nthreshold 2") == [stray("3:2")]
+  expect refusals("balance a = b\n\n - c\n#\n\n - d") == [stray("3:2"), stray("6:2")]
+}
+
+test "at the top of a file, there's no formula to run past a gap" {
+  expect refusals("# Monday\nmetre a") == ["2:1: {keyword_rule}"]
+}
+
+test "a statement that a gap leaves unfinished gets its own error too" {
+  (above, below, error) = each(
+    ("balance a =", "b", "1:12: expected a name"),
+    ("balance a = b -", "(c)", "1:16: expected a name"),
+    ("threshold", "2", "1:10: expected a multiple"),
+    ("meter a", "= 1 L ± 1%", "1:8: missing reading for the meter `a`"),
+    ("meter a =", "1 L ± 1%", "1:10: missing reading for the meter `a`"),
+    ("meter a = 1 L", "± 1%", "1:14: expected an uncertainty"),
+  )
+  expect refusals("{above}\n\n{below}") is [first, second]
+    and first.starts_with(error)
+    and second == stray("3:1")
+}
+
+test "only a parenthesis that's open in the same statement carries it past a gap" {
+  expect refusals("balance a = (b) # (\n\n- c") == [stray("3:1")]
+  expect refusals("balance a = (b\n\nbalance c = d\n\n- e")
+    == ["1:13: this `(` is never closed", stray("5:1")]
+  expect refusals("balance a = b) + (c\n\n- d)\n\n- e")
+    == ["1:14: this `)` has no `(` to close", stray("5:1")]
 }
 
 expect parse("# Nothing here.\n") == Script {}

@@ -1,6 +1,6 @@
 // A file as it was written, before any name is looked up.
 import ./network { Meter }
-import ./problems { Span }
+import ./problems { Problem, Span }
 import ./ratio { Ratio }
 import ./units { Unit }
 
@@ -16,6 +16,10 @@ pub type Body =
   | meter(Meter)
   | missing_reading(Span)  // a meter, with the place where its reading should be
   | formula(Formula)
+
+pub fn missing_reading(name: Str, span: Span) -> Problem {
+  Problem { span, message: "missing reading for the meter `{name}`" }
+}
 
 // The steps are in postfix order, as for a stack calculator, so nothing has to recurse however
 // deeply the parentheses nest. A balance is a formula that's reported.
