@@ -206,6 +206,19 @@ test "a gap anywhere in a drawn file changes nothing, or else what follows it is
   })
 }
 
+test "a comment doesn't swallow a term that an editor shows on the next line" with scenarios {
+  stderr = """
+    <stdin>:5:27: error: U+2028 isn't allowed, since only some editors show it as a line break; delete it, or use an ordinary line break
+      5 | balance north = works # in\u{fffd}- link
+        |                           ^
+
+    """
+  with_tool(() => {
+    expect run_command("", input: "{four_lines}balance north = works # in\u{2028}- link\n")
+      == CommandResult { exit_code: 1, stderr }
+  })
+}
+
 test "a file from Windows is read, and a byte that isn't UTF-8 is pointed out" with scenarios {
   with_tool(() => {
     write_file("bom", "\u{feff}{district("9").replace("\n", "\r\n")}")
