@@ -46,3 +46,16 @@ pub fn GappedFile.draw(edit rng: Rng, statements: [Text], is_careless: Bool) -> 
 
   file
 }
+
+pub const unclear_breaks: List<(Text, Text)> = [
+  ("\u{b}", "U+000B"),
+  ("\u{c}", "U+000C"),
+  ("\u{85}", "U+0085"),
+  ("\u{2028}", "U+2028"),
+  ("\u{2029}", "U+2029"),
+]
+
+pub fn cut_anywhere(edit rng: Rng, text: Str) -> (Text, Text) {
+  head = text.first_bytes(rng.below(text.size + 1))
+  (head, text[head.size..])
+}

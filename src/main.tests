@@ -219,6 +219,25 @@ test "a comment doesn't swallow a term that an editor shows on the next line" wi
   })
 }
 
+test "an unclear line break anywhere in a drawn file is named, at its place" (seed: u64)
+    with scenarios {
+  with_tool(() => {
+    var rng = random.new(seed)
+    statements = File.draw(edit rng).statements(edit rng)
+    file = GappedFile.draw(edit rng, statements, is_careless: false)
+    for (character, name) in layout.unclear_breaks {
+      (head, tail) = layout.cut_anywhere(edit rng, file.source)
+      outcome = run_command("", input: "{head}{character}{tail}")
+      expect (outcome.exit_code, outcome.stdout) == (1, "")
+
+      // If it splits a keyword, that line no longer begins a statement, which is another error.
+      errors = outcome.stderr.lines()
+        .filter(line => line.starts_with("<stdin>:") and not line.contains("a statement begins"))
+      expect errors is [error] and error.starts_with("{layout.error_after(head)}{name} ")
+    }
+  })
+}
+
 test "a file from Windows is read, and a byte that isn't UTF-8 is pointed out" with scenarios {
   with_tool(() => {
     write_file("bom", "\u{feff}{district("9").replace("\n", "\r\n")}")
