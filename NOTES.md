@@ -8,8 +8,6 @@
   reading is an error even if its meter is unused or cancels.
 - **What if the analyst chooses no multiple?** That's an error. There's no default.
 - **What ends a line?** Only LF or CR LF. A file with bare CRs is refused, with an error on line 1.
-  A comment runs on past U+2028 or U+0085, which some editors show as a line break, so a term after
-  one is left out with no warning. They could be refused, or be taken as line ends.
 - **Is `a +-b` the same as `a + -b`?** It's refused, since `+-` is `±`. Accepting it would turn
   `inlet +- error` into a subtraction with no warning.
 - **May files be joined with `cat`?** Yes, unless a later one begins with a byte-order mark, as some
@@ -55,5 +53,7 @@
   definition is mended.
 - If a blank or comment-only line cuts a meter off from its reading, the missing reading is reported
   at once, with the error for the line that was cut off.
+- Every refused line break, such as U+2028, gets its own error. The rest of a statement that shares
+  a line with one is checked once it's gone.
 - A keyword at the start of a line begins a new statement, even if a parenthesis is open.
 - Balances are reported in the file's order.

@@ -72,6 +72,9 @@ If you comment out only a formula's first line, the rest is an error. **But if y
 outright and leave no gap, the rest joins the formula above, with no warning.** A blank line between
 formulas guards against that.
 
+Editors disagree about whether U+000B, U+000C, U+0085, U+2028 and U+2029 break a line, so each is an
+error wherever it stands, even in a comment.
+
 A formula adds and subtracts meters, formulas and balances, multiplies or divides them by plain
 numbers, and groups with parentheses, as in `inlet - 0.4 * (shared - bypass) - estate / 3`.
 

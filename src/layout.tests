@@ -59,3 +59,7 @@ pub fn cut_anywhere(edit rng: Rng, text: Str) -> (Text, Text) {
   head = text.first_bytes(rng.below(text.size + 1))
   (head, text[head.size..])
 }
+
+pub fn count_keywords(text: Str) -> Int {
+  text.words().list().count(word => word is "meter" | "formula" | "balance" | "threshold")
+}

@@ -230,10 +230,14 @@ test "an unclear line break anywhere in a drawn file is named, at its place" (se
       outcome = run_command("", input: "{head}{character}{tail}")
       expect (outcome.exit_code, outcome.stdout) == (1, "")
 
-      // If it splits a keyword, that line no longer begins a statement, which is another error.
-      errors = outcome.stderr.lines()
-        .filter(line => line.starts_with("<stdin>:") and not line.contains("a statement begins"))
-      expect errors is [error] and error.starts_with("{layout.error_after(head)}{name} ")
+      errors = outcome.stderr.lines().filter(line => line.starts_with("<stdin>:"))
+      expect errors.filter(line => line.contains("U+")) is [error]
+        and error.starts_with("{layout.error_after(head)}{name} ")
+
+      // Nothing else is blamed, unless it splits a keyword, or makes one out of `meters`.
+      if layout.count_keywords("{head} {tail}") == layout.count_keywords(file.source) {
+        expect errors.size == 1
+      }
     }
   })
 }

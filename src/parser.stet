@@ -5,6 +5,7 @@ import ./cursor { Cursor }
 import ./expression
 import ./fraction { Fraction, whole }
 import ./lexer { Keyword, Token }
+import ./line_breaks
 import ./network { Meter }
 import ./problems { Problem, Problems }
 import ./ratio { Ratio, decimal_value }
@@ -15,28 +16,37 @@ const new_statement = "a new statement on a line of its own"
 const keyword_rule = "a statement begins with `meter`, `formula`, `balance` or `threshold`"
 const gap_rule = "a formula can run past a blank or comment-only line only inside parentheses"
 
-// Fails with the first problem in each statement that has one.
+// Fails with every unclear line break, and the first problem in each statement that has one.
 pub fn parse(source: Str) -> Script {
   tokens = lexer.tokenize(source)
-  var script = Script {}, found = List<Problem>(), start = 0
+  unclear = line_breaks.unclear(source)
+  var script = Script {}, found = copy unclear, start = 0
   while start < tokens.size {
     statement = first_statement(tokens[start..])
-    end = start + statement.size
-    if statement[0].kind is :keyword(keyword) {
-      is_cut_off = end < tokens.size and tokens[end].kind is not :keyword(_)
-      read_statement(keyword, statement, is_cut_off, edit script) catch problem {
-        found.push(problem)
-      }
-    } else {
-      message = if start == 0 { Text(keyword_rule) } else { "{keyword_rule}; {gap_rule}" }
+    is_first = start == 0
+    start += statement.size
+    :keyword(keyword) = statement[0].kind else {
+      message = if is_first { Text(keyword_rule) } else { "{keyword_rule}; {gap_rule}" }
       found.push(Problem { span: statement[0].span, message })
+      continue
     }
 
-    start = end
+    // We can't tell how the analyst sees such a statement, so it isn't blamed for anything more.
+    if shares_a_line(statement, unclear) { continue }
+    is_cut_off = start < tokens.size and tokens[start].kind is not :keyword(_)
+    read_statement(keyword, statement, is_cut_off, edit script) catch problem {
+      found.push(problem)
+    }
   }
 
   if not found.is_empty() { fail Problems(found) }
   script
+}
+
+// The problems are in the file's order.
+fn shares_a_line(statement: [Token], problems: [Problem]) -> Bool {
+  above = problems.partition_point(problem => problem.span.line < statement[0].span.line)
+  problems.get(above) is some(next) and next.span.line <= statement[statement.size - 1].span.line
 }
 
 // A `)` that has nothing to close doesn't count against a later `(`.

@@ -67,6 +67,23 @@ test "only a parenthesis that's open in the same statement carries it past a gap
     == ["1:14: this `)` has no `(` to close", stray("5:1")]
 }
 
+test "every unclear line break is reported, beside the mistakes of other statements" {
+  source = "threshold\n# \u{c}é\u{85}\nbalance a = b\n - # in\u{2028} c\nformula d\n\u{b}"
+  expect refusals(source).map(error => Text(error.cut(',').0)) == [
+    "1:10: expected a multiple of the uncertainty",
+    "2:3: U+000C isn't allowed",
+    "2:5: U+0085 isn't allowed",
+    "4:8: U+2028 isn't allowed",
+    "5:10: expected `=`",
+    "6:1: U+000B isn't allowed",
+  ]
+}
+
+test "an unclear line break is reported even if it makes a keyword out of a name" {
+  expect refusals("balance a = b -\n meter\u{c}s") is [_, error]
+    and error.starts_with("2:7: U+000C")
+}
+
 expect parse("# Nothing here.\n") == Script {}
 
 test "each bad statement is reported" {
