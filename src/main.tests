@@ -242,6 +242,26 @@ test "an unclear line break anywhere in a drawn file is named, at its place" (se
   })
 }
 
+test "a bare CR ends a line" with scenarios {
+  sound = four_lines.replace("\n", "\r") + "balance north = works # in\r\n  - link\r"
+  stray = four_lines + "balance north = works - link\n# balance south = link\n  - homes\n"
+  with_tool(() => {
+    expect run_command("", input: sound) == CommandResult { stdout: north_loses }
+
+    refused = run_command("", input: stray.replace("\n", "\r"))
+    expect (refused.exit_code, refused.stdout) == (1, "")
+    expect refused.stderr.lines() is [heading, "  7 |   - homes", "    |   ^"]
+      and heading.starts_with("<stdin>:7:3:")
+  })
+}
+
+test "files that begin with a byte-order mark can be joined, even an empty one" with scenarios {
+  joined = "\u{feff}{four_lines}{each("", "\u{feff}")}\u{feff}balance north = works - link\n"
+  with_tool(() => {
+    expect run_command("", input: joined) == CommandResult { stdout: north_loses }
+  })
+}
+
 test "a file from Windows is read, and a byte that isn't UTF-8 is pointed out" with scenarios {
   with_tool(() => {
     write_file("bom", "\u{feff}{district("9").replace("\n", "\r\n")}")
