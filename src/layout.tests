@@ -63,3 +63,19 @@ pub fn cut_anywhere(edit rng: Rng, text: Str) -> (Text, Text) {
 pub fn count_keywords(text: Str) -> Int {
   text.words().list().count(word => word is "meter" | "formula" | "balance" | "threshold")
 }
+
+// Ends each line of `text` with one of `ends`, and begins some with a byte-order mark.
+pub fn saved_with(edit rng: Rng, text: Str, ends: [Text]) -> Text {
+  var saved = ""
+  for at, line in text.split('\n').list() {
+    if at > 0 {
+      // An LF just after a bare CR would make one line end out of two.
+      end = pick(edit rng, ends)
+      saved.add(if end == "\n" and saved.ends_with("\r") { "\r\n" } else { end })
+    }
+
+    saved.add("{if rng.chance(0.3) { "\u{feff}" } else { "" }}{line}")
+  }
+
+  saved
+}

@@ -1,7 +1,7 @@
 // These tests run the real main on a simulated machine.
 import random
 import server/scenarios { CommandResult, run_command, start_command, write_file }
-import ./drawn { File }
+import ./drawn { File, pick }
 import ./faults { Fault, FaultyFile }
 import ./layout { GappedFile }
 
@@ -259,6 +259,28 @@ test "files that begin with a byte-order mark can be joined, even an empty one" 
   joined = "\u{feff}{four_lines}{each("", "\u{feff}")}\u{feff}balance north = works - link\n"
   with_tool(() => {
     expect run_command("", input: joined) == CommandResult { stdout: north_loses }
+  })
+}
+
+test "a drawn file gets the same report or errors, however its lines are saved" (seed: u64)
+    with scenarios {
+  with_tool(() => {
+    var rng = random.new(seed)
+    statements = File.draw(edit rng).statements(edit rng)
+    sound = GappedFile.draw(edit rng, statements, is_careless: false).source
+    gapped = GappedFile.draw(edit rng, statements, is_careless: true).source
+    fault = pick(edit rng, Fault.all)
+    faulty = FaultyFile.draw(edit rng, fault).source.replace("\r\n", "\n")
+    (head, tail) = layout.cut_anywhere(edit rng, sound)
+
+    styles: List<List<Text>> = [["\n"], ["\r\n"], ["\r"], ["\n", "\r\n", "\r"]]
+    for source in [sound, gapped, faulty, head, "{head}\u{2028}{tail}"] {
+      expected = run_command("-e", input: source)
+      for ends in styles {
+        saved = layout.saved_with(edit rng, source, ends)
+        expect run_command("-e", input: saved) == expected
+      }
+    }
   })
 }
 
