@@ -7,11 +7,8 @@
 - **Does one error hide every balance, or just those that it touches?** Every balance. A missing
   reading is an error even if its meter is unused or cancels.
 - **What if the analyst chooses no multiple?** That's an error. There's no default.
-- **What ends a line?** Only LF or CR LF. A file with bare CRs is refused, with an error on line 1.
 - **Is `a +-b` the same as `a + -b`?** It's refused, since `+-` is `±`. Accepting it would turn
   `inlet +- error` into a subtraction with no warning.
-- **May files be joined with `cat`?** Yes, unless a later one begins with a byte-order mark, as some
-  from Windows do. That's refused, and the error points to a character that can't be seen.
 - **Are thousands of balances that build on each other needed?** We take it that they aren't. A year
   of hourly running totals, all reported, takes over a minute. To be quicker, each would have to
   reuse the sums of the last, which changes the proved reduction.
@@ -28,6 +25,8 @@
    its place in my file, and no balance is shown.
 6. Outside parentheses, nothing after a blank or comment-only line ever becomes part of the
    statement above it.
+7. My file gives the same report, or the same errors at the same lines and columns, whether its lines
+   end with LF, CR LF or CR.
 
 ## Other rules that a user would notice
 - An uncertainty is taken as given, as one standard uncertainty. A percentage is of the reading's
@@ -55,5 +54,7 @@
   at once, with the error for the line that was cut off.
 - Every refused line break, such as U+2028, gets its own error. The rest of a statement that shares
   a line with one is checked once it's gone.
+- Any number of byte-order marks may begin a line, and they take no column. Later in a line, one is
+  an error unless it's in a comment.
 - A keyword at the start of a line begins a new statement, even if a parenthesis is open.
 - Balances are reported in the file's order.

@@ -72,8 +72,10 @@ If you comment out only a formula's first line, the rest is an error. **But if y
 outright and leave no gap, the rest joins the formula above, with no warning.** A blank line between
 formulas guards against that.
 
-Editors disagree about whether U+000B, U+000C, U+0085, U+2028 and U+2029 break a line, so each is an
-error wherever it stands, even in a comment.
+A line ends with LF, CR LF or a bare CR, in any mix. A byte-order mark at the start of a line is
+ignored, so files can be joined with `cat` if each ends its last line. Editors disagree about whether
+U+000B, U+000C, U+0085, U+2028 and U+2029 break a line, so each is an error wherever it stands, even
+in a comment.
 
 A formula adds and subtracts meters, formulas and balances, multiplies or divides them by plain
 numbers, and groups with parentheses, as in `inlet - 0.4 * (shared - bypass) - estate / 3`.
@@ -138,6 +140,8 @@ Only tested:
 - Parsing: statements, names, precedence, units and the command line. That includes that a statement
   with a mistake stops the report, that an uncertainty is in its reading's unit, and that each
   uncertainty, factor and `--threshold` is used as it's written.
+- That a file gets the same report or errors with each kind of line end, that a byte-order mark at
+  the start of a line is ignored, and that U+2028 and the other four are refused.
 - The size of each unit, and telling balances from other formulas, which the claims take from the
   code.
 - That a sound file is accepted as a whole.
@@ -147,5 +151,7 @@ Only tested:
 
 The tests compare every figure and verdict with an exact, independent model, on drawn files that use
 the whole language (src/drawn.tests). They plant ten kinds of fault in such files, and check where
-each error points (src/faults.tests). They compare the search for cycles with a plain one, and run
-the built program on formulas that are nested 100,000 deep, and on sums with 20,000 divisors.
+each error points (src/faults.tests). They put gaps and refused line breaks anywhere in them, and
+save them with every kind of line end (src/layout.tests). They compare the search for cycles with a
+plain one, and run the built program on formulas that are nested 100,000 deep, and on sums with
+20,000 divisors.

@@ -72,7 +72,7 @@ spec fn is_honored(definition: Definition, network: Network, known: Known) -> Bo
 
 const start_of_file = Span { start: 0, end: 0, line: 1, column: 1 }
 
-// `chosen_multiple` overrides the file's threshold.
+// `source` is from `line_breaks.normalize`. `chosen_multiple` overrides the file's threshold.
 pub fn check(source: Str, take chosen_multiple: Ratio? = none) -> Model {
   // A file with a missing reading, a circular definition or a repeated name is never accepted.
   claim if succeeds {

@@ -25,7 +25,6 @@ pub type Kind =
 pub data Token { kind: Kind, text: Str, span: Span }
 
 const number_bytes = ascii_set("0123456789.")
-const line_ends = ascii_set("\r\n")
 
 pub fn tokenize(source: Str) -> List<Token> {
   var input = scan.new(source), tokens = List<Token>(), line = 1, column = 1
@@ -54,7 +53,7 @@ fn read_token(edit input: scan.Scanner) -> Kind? {
   first = try input.next()
   if first.is_space() { return none }
   if first == '#' {
-    _ = input.eat_until_one_of(line_ends)
+    _ = input.eat_until('\n')
     return none
   }
 

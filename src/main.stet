@@ -4,6 +4,7 @@ import cli
 import io
 import ./checker
 import ./decimals
+import ./line_breaks
 import ./ratio { Ratio }
 import ./report
 
@@ -37,7 +38,7 @@ const output_lost: u8 = 3
 // A byte that isn't UTF-8 is harmless in a comment. Anywhere else, the parser points to it.
 fn read_source(file: cli.FileOrDash?) -> Text {
   input = io.reader_or_stdin(file?.path())
-  input.read_all().utf8_lossy().trim_prefix("\u{feff}")
+  line_breaks.normalize(input.read_all().utf8_lossy())
 }
 
 fn print_report(model: checker.Model, should_explain: Bool) {
