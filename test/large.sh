@@ -32,6 +32,22 @@ awk 'BEGIN {
 "$PROGRAM" -t 2 nested.water > out
 expect_row 'nested 7.00 ± 4.00 8.00 L not significant'
 
+# 100,000 terms that each follow a gap, saved with bare CRs and byte-order marks. They're one formula
+# inside parentheses, and an error each without them.
+awk 'BEGIN {
+  printf "meter a = 1 L +- 1%%\rbalance gaps = (a"
+  for (i = 0; i < 100000; i++) printf "\r# - a\r\357\273\277 + a"
+  printf ")"
+}' > gaps.water
+"$PROGRAM" -t 2 gaps.water > out
+expect_row 'gaps 100001.00 ± 1000.01 2000.02 L LOSS'
+
+code=0
+tr -d '()' < gaps.water | "$PROGRAM" -t 2 > out 2> err || code=$?
+test "$code" = 1
+test ! -s out
+test "$(grep -c 'only inside parentheses' err)" = 100000
+
 # 20,000 cycles that each use one formula of 50,000 meters.
 awk 'BEGIN {
   for (i = 0; i < 20000; i++) {
