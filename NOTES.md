@@ -1,17 +1,7 @@
 # Notes
 
 ## Open questions about the spec
-- **Are litres and cubic metres "mismatched units"?** We take it that they are. Any two different
-  units are refused, and the analyst converts one with `as`. Converting silently would let a unit
-  that was typed wrongly through.
-- **Does one error hide every balance, or just those that it touches?** Every balance. A missing
-  reading is an error even if its meter is unused or cancels.
-- **What if the analyst chooses no multiple?** That's an error. There's no default.
-- **Is `a +-b` the same as `a + -b`?** It's refused, since `+-` is `±`. Accepting it would turn
-  `inlet +- error` into a subtraction with no warning.
-- **Are thousands of balances that build on each other needed?** We take it that they aren't. A year
-  of hourly running totals, all reported, takes over a minute. To be quicker, each would have to
-  reuse the sums of the last, which changes the proved reduction.
+None.
 
 ## Rules that must always hold
 1. Each meter counts once in a balance, with its net coefficient. One that leaves a district and
@@ -39,6 +29,7 @@
 - Figures have two decimal places, or as many more as it takes to show two digits of the
   uncertainty (or of the value, if the uncertainty is 0). A half is rounded away from zero. So a
   flagged loss may print the same as its threshold.
+- `a +-b` is refused, since `+-` is `±`. Write `a + -b`.
 - Numbers are plain decimals, with no exponent or thousands separator.
 - A plain number can't be added to a meter or be a formula by itself. A fixed allowance is declared
   as a meter, with `± 0%` if it's exact.
