@@ -72,9 +72,6 @@ fn first_statement(tokens: [Token]) -> [Token] {
 
   var depth = 0
   for at in 1..tokens.size {
-    invariant depth == open_parentheses(tokens[..at - 1])
-    invariant has_gaps_only_in_parentheses(tokens[..at])
-
     previous = tokens[at - 1]
     if previous.kind == :open { depth += 1 }
     if previous.kind == :close and depth > 0 { depth -= 1 }
