@@ -16,14 +16,22 @@ None.
 6. Outside parentheses, nothing after a blank or comment-only line ever becomes part of the
    statement above it.
 7. My file gives the same report, or the same errors at the same lines and columns, whether its lines
-   end with LF, CR LF or CR.
+   end with LF, CR LF or CR. So does my table of readings.
+8. A period's row has just the figures and verdict that I'd get by typing in that period's readings.
+9. Overall, a meter's reading is the sum of its periods' readings, and its uncertainty is the plain
+   sum of theirs. For a flow, both are divided by the number of periods. Each meter still counts once
+   and shared ones cancel, so repeating one period's readings never changes the verdict.
+10. A gap in my table is never taken as zero or skipped, and nor is a register that falls: I get an
+    error that points to the cell, and no balance is shown.
 
 ## Other rules that a user would notice
 - An uncertainty is taken as given, as one standard uncertainty. A percentage is of the reading's
   size, and an uncertainty with neither a unit nor `%` is refused.
 - A reading may be negative, for a meter that ran backward. An uncertainty or a multiple may be 0,
   but not negative.
-- A reading is missing if it's left out, or is `?` or a word such as `NA`.
+- A reading is missing if it's left out, or is `?` or a word such as `NA`. `logged` and `register`
+  are the exceptions, if there's a table with the meter's column. Either needs a unit and an
+  uncertainty after it, with or without a table.
 - A balance further below zero than its threshold is shown as "gain: check the meters". It isn't
   counted as flagged.
 - Figures have two decimal places, or as many more as it takes to show two digits of the
@@ -49,3 +57,20 @@ None.
   an error unless it's in a comment.
 - A keyword at the start of a line begins a new statement, even if a parenthesis is open.
 - Balances are reported in the file's order.
+- No count in the report's last line has a thousands separator.
+- A meter's column is needed, and checked, even if no balance uses the meter. An unused register
+  still makes the first dated row an opening row.
+- The table's first column is never a meter's, even if it's headed with a meter's name.
+- A register's count may be negative, so long as it doesn't fall. It's only compared with the row
+  just above, so it isn't blamed while that row's cell is bad.
+- A date is out of order if it's before the nearest real date above it.
+- A quoted cell may hold commas, line ends and doubled quotes, and spaces are ignored both inside and
+  outside its quotes. Any other quote is broken quoting, even in an ignored column.
+- A row of nothing but commas isn't a blank line, and a table has no comments.
+- U+2028 and the other refused line breaks are errors anywhere in a table. A byte-order mark later in
+  a line is an error in a heading or a needed cell, and harmless in any other cell.
+- A cell starts just after its comma, before any spaces. A row that's too long is blamed at its first
+  extra cell, and one that's too short at its end. Only its date is checked until that's mended.
+- Once the formula file is sound by itself, a meter that lacks its column, or is typed and has one, is
+  reported first, in the same run as the table's own errors. But a table that can't be read at all
+  exits with 2 before either file is checked.
