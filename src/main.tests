@@ -86,6 +86,14 @@ test "small and exact balances keep their digits" with scenarios {
   })
 }
 
+test "the last line's counts have no thousands separator" with scenarios {
+  balances = List.filled_by(1000, at => "balance b{at} = a").join("\n")
+  with_tool(() => {
+    outcome = run_command("-t 2", input: "meter a = 9 L ± 1 L\n{balances}")
+    expect outcome.stdout.ends_with(": 1000 of 1000 balances.\n")
+  })
+}
+
 test "one problem hides every balance, even a sound one" with scenarios {
   (lines, message) = each(
     (

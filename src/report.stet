@@ -76,7 +76,8 @@ fn figures(estimate: Estimate, multiple: Ratio) -> (Text, Text, Text) {
 fn footer(model: Model, losses: Int) -> Text {
   proved require losses == model.balances.count(each => model.true_verdict(each) == :loss)
 
-  count = "{losses} of {model.balances.size.with_noun("balance", "balances")}"
+  noun = if model.balances.size == 1 { "balance" } else { "balances" }
+  count = "{losses} of {model.balances.size} {noun}"
   "Flagged for a loss above {decimals.exact(model.multiple)} × its uncertainty: {count}."
 }
 
