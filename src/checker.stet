@@ -3,7 +3,7 @@ import ./estimate { Estimate, Verdict }
 import ./fraction { Fraction }
 import ./meaning { Scope }
 import ./names
-import ./network { Network, NodeId, Term }
+import ./network { Measurements, Network, Node, NodeId, Term }
 import ./parser
 import ./problems { Problem, Problems, Span }
 import ./quantities { Quantity, are_in }
@@ -19,41 +19,76 @@ pub data Balance { name: Text, quantity: Quantity }
 
 // Only `check` makes one, so a file that has a problem can't be reported on.
 pub type Model {
-  network: Network,
+  pub readonly network: Network,
   known: ProofOnly<Known>,
+  pub readonly typed: Measurements,
   pub readonly balances: List<Balance>,
   pub readonly multiple: Ratio,
 }
+  claim has_typed_readings(@network.nodes, @typed)
 
 // One term for each meter that the balance mentions, in no particular order.
 pub fn Model.terms(self, balance: Balance) -> Map<NodeId, Term> {
   @network.reduce(balance.quantity.node)
 }
 
-pub spec fn Model.true_value(self, balance: Balance) -> Fraction {
-  estimate.true_value(@network, balance.quantity.node)
+pub spec fn Model.true_value(self, balance: Balance, measured: Measurements) -> Fraction {
+  estimate.true_value(@network, measured, balance.quantity.node)
 }
 
-pub spec fn Model.true_variance(self, balance: Balance) -> Fraction {
-  estimate.true_variance(@network, balance.quantity.node)
+pub spec fn Model.true_variance(self, balance: Balance, measured: Measurements) -> Fraction {
+  estimate.true_variance(@network, measured, balance.quantity.node)
 }
 
-pub spec fn Model.true_verdict(self, balance: Balance) -> Verdict {
-  estimate.true_verdict(@true_value(balance), @true_variance(balance), @multiple)
+pub spec fn Model.true_verdict(self, balance: Balance, measured: Measurements) -> Verdict {
+  estimate.true_verdict(
+    @true_value(balance, measured),
+    @true_variance(balance, measured),
+    @multiple,
+  )
 }
 
-// Reduces a balance, adds up its meters and judges it.
-pub fn Model.assess(self, balance: Balance) -> (Estimate, Verdict) {
-  claim result.0.value.exact().equals(@true_value(balance))
-  claim result.0.variance.exact().equals(@true_variance(balance))
-  claim result.1 == @true_verdict(balance)
+// Adds up a balance's meters and judges it. `terms` can be kept from one period to the next.
+pub fn Model.assess(
+  self,
+  balance: Balance,
+  terms: Map<NodeId, Term>,
+  measured: Measurements,
+) -> (Estimate, Verdict) {
+  proved require @network.reduces_to(balance.quantity.node, terms)
 
-  terms = @terms(balance)
-  sum = Estimate.of(terms)
-  proof estimate.counting_every_meter(@network, balance.quantity.node, terms, sum)
-  proof estimate.same_verdict(sum, @true_value(balance), @true_variance(balance), @multiple)
+  spec value = @true_value(balance, measured)
+  spec variance = @true_variance(balance, measured)
+  claim result.0.value.exact().equals(value) and result.0.variance.exact().equals(variance)
+  claim result.1 == @true_verdict(balance, measured)
+
+  sum = Estimate.of(terms, measured)
+  proof estimate.counting_every_meter(@network, measured, balance.quantity.node, terms, sum)
+  proof estimate.same_verdict(sum, value, variance, @multiple)
   verdict = sum.verdict(@multiple)
   (sum, verdict)
+}
+
+// Whether `measured` has each meter's reading as it's typed, with the uncertainty for it.
+pub spec fn has_typed_readings(nodes: [Node], measured: Measurements) -> Bool {
+  every id, node in nodes {
+    if node is :meter(meter) {
+      measured.get(id) is some(measurement) and meter.measures(meter.reading, measurement)
+    }
+  }
+}
+
+fn measure_typed(nodes: [Node]) -> Measurements {
+  claim has_typed_readings(nodes, result)
+
+  var measured: Measurements = Map()
+  for id, node in nodes {
+    invariant has_typed_readings(nodes[..id], measured)
+
+    if node is :meter(meter) { measured[id] = meter.measure(meter.reading) }
+  }
+
+  measured
 }
 
 // Whether the name stands for just what its definition says. A formula with mismatched units or an
@@ -132,9 +167,11 @@ pub fn check(source: Str, take chosen_multiple: Ratio? = none) -> Model {
   }
 
   proof all_built(script, network, known)
+  typed = measure_typed(network.nodes)
   Model {
     network,
     known: proof_only(known),
+    typed,
     balances: balances.map(balance => Balance {
       name: balance.name,
       quantity: known[balance.name],

@@ -1,6 +1,7 @@
 // A balance with its uncertainty, and whether it's a significant loss.
 import ./fraction { Fraction, total, whole }
-import ./network { Network, NodeId, Term, listed_coefficient }
+import ./meters { Measurement }
+import ./network { Measurements, Network, NodeId, Term, listed_coefficient }
 import ./ratio { Ratio }
 
 part proofs/estimate
@@ -12,66 +13,82 @@ pub data Estimate { value: Ratio, variance: Ratio }
 pub type Verdict = loss | not_significant | gain
 
 // A balance as the spec defines it: over all the meters, the sum of net coefficient × reading.
-pub spec fn true_value(network: Network, root: NodeId) -> Fraction {
-  total(range_list(0, network.nodes.size).map(id => true_water(network, root, id)))
+pub spec fn true_value(network: Network, measured: Measurements, root: NodeId) -> Fraction {
+  total(range_list(0, network.nodes.size).map(id => true_water(network, measured, root, id)))
 }
 
 // Its squared uncertainty: over all the meters, the sum of (net coefficient × uncertainty)².
-pub spec fn true_variance(network: Network, root: NodeId) -> Fraction {
-  total(range_list(0, network.nodes.size).map(id => true_square(network, root, id)))
+pub spec fn true_variance(network: Network, measured: Measurements, root: NodeId) -> Fraction {
+  total(range_list(0, network.nodes.size).map(id => true_square(network, measured, root, id)))
 }
 
-spec fn true_water(network: Network, root: NodeId, id: Int) -> Fraction {
-  some(:meter(meter)) = network.nodes.get(id) else return whole(0)
-  network.coefficient(root, id).times(meter.reading.exact())
+spec fn true_water(network: Network, measured: Measurements, root: NodeId, id: Int) -> Fraction {
+  some(:meter(_)) = network.nodes.get(id) else return whole(0)
+  network.coefficient(root, id).times(reading_of(measured, id))
 }
 
-spec fn true_square(network: Network, root: NodeId, id: Int) -> Fraction {
-  some(:meter(meter)) = network.nodes.get(id) else return whole(0)
-  network.coefficient(root, id).times(meter.uncertainty.exact()).squared()
+spec fn true_square(network: Network, measured: Measurements, root: NodeId, id: Int) -> Fraction {
+  some(:meter(_)) = network.nodes.get(id) else return whole(0)
+  network.coefficient(root, id).times(uncertainty_of(measured, id)).squared()
 }
 
-spec fn net_water(terms: [Term]) -> Fraction {
-  last = terms.last() else return whole(0)
-  net_water(terms[..terms.size - 1])
-    .plus(last.coefficient.exact().times(last.meter.reading.exact()))
+// These two need a value for every node, though the program never reads one that's not measured.
+pub spec fn reading_of(measured: Measurements, id: NodeId) -> Fraction {
+  if measured.get(id) is some(measurement) { measurement.reading.exact() } else { whole(0) }
 }
 
-spec fn sum_of_squares(terms: [Term]) -> Fraction {
-  last = terms.last() else return whole(0)
-  contribution = last.coefficient.exact().times(last.meter.uncertainty.exact())
-  sum_of_squares(terms[..terms.size - 1]).plus(contribution.squared())
+pub spec fn uncertainty_of(measured: Measurements, id: NodeId) -> Fraction {
+  if measured.get(id) is some(measurement) { measurement.uncertainty.exact() } else { whole(0) }
+}
+
+spec fn water_of(terms: Map<NodeId, Term>, measured: Measurements, id: NodeId) -> Fraction {
+  listed_coefficient(terms, id).times(reading_of(measured, id))
+}
+
+spec fn square_of(terms: Map<NodeId, Term>, measured: Measurements, id: NodeId) -> Fraction {
+  listed_coefficient(terms, id).times(uncertainty_of(measured, id)).squared()
+}
+
+// Whether this is the sum over just the meters `ids`.
+spec fn Estimate.is_sum(
+  self,
+  terms: Map<NodeId, Term>,
+  measured: Measurements,
+  ids: [NodeId],
+) -> Bool {
+  @value.exact().equals(total(ids.map(id => water_of(terms, measured, id))))
+    and @variance.exact().equals(total(ids.map(id => square_of(terms, measured, id))))
 }
 
 // Only different meters have independent errors, so this takes a Map, which can't have one twice.
-pub fn Estimate.of(by_meter: Map<NodeId, Term>) -> Estimate {
-  claim result.value.exact().equals(net_water(by_meter.values()))
-  claim result.variance.exact().equals(sum_of_squares(by_meter.values()))
+pub fn Estimate.of(by_meter: Map<NodeId, Term>, measured: Measurements) -> Estimate {
+  claim result.is_sum(by_meter, measured, by_meter.keys())
 
-  spec terms = by_meter.values()
+  spec ids = by_meter.keys()
   var value = Ratio(0), variance = Ratio(0)
   for at in 0..by_meter.size {
     // The totals so far are those of the terms so far.
-    invariant value.exact().equals(net_water(terms[..at]))
-      and variance.exact().equals(sum_of_squares(terms[..at]))
+    invariant Estimate { value, variance }.is_sum(by_meter, measured, ids[..at])
 
     term = by_meter.value_at(at)
-    water = term.coefficient.times(term.meter.reading)
-    square = squared_contribution(term)
+    measurement = measured.get(by_meter.key_at(at)) else panic("a meter wasn't measured")
+    water = term.coefficient.times(measurement.reading)
+    square = squared_contribution(term, measurement)
     spec before = Estimate { value, variance }
     value = value.plus(water)
     variance = variance.plus(square)
-    proof adding_a_term(terms[..at + 1], before, water, square, Estimate { value, variance })
+    spec after = Estimate { value, variance }
+    proof adding_a_term(by_meter, measured, ids[..at + 1], before, water, square, after)
   }
 
   Estimate { value, variance }
 }
 
-pub fn squared_contribution(term: Term) -> Ratio {
+pub fn squared_contribution(term: Term, measurement: Measurement) -> Ratio {
   claim result.exact()
-    .equals(term.coefficient.exact().times(term.meter.uncertainty.exact()).squared())
+    .equals(term.coefficient.exact().times(measurement.uncertainty.exact()).squared())
 
-  term.coefficient.times(term.meter.uncertainty).squared()
+  term.coefficient.times(measurement.uncertainty).squared()
 }
 
 // The square of `multiple` times the uncertainty.

@@ -1,16 +1,26 @@
-import ./network { Meter }
+import ./meters { Meter }
 import ./units { Unit }
 
-fn term(coefficient: Int, reading: Int, uncertainty: Int) -> Term {
+fn term(coefficient: Int, reading: Int, uncertainty: Int) -> (Term, Measurement) {
   unit = Unit { volume: :cubic_metre }
-  meter = Meter { name: "meter", reading: Ratio(reading), uncertainty: Ratio(uncertainty), unit }
-  Term { meter, coefficient: Ratio(coefficient) }
+  meter = Meter {
+    name: "meter",
+    reading: Ratio(reading),
+    tolerance: :amount(Ratio(uncertainty)),
+    unit,
+  }
+
+  (Term { meter, coefficient: Ratio(coefficient) }, meter.measure(Ratio(reading)))
 }
 
-fn estimate_of(terms: [Term]) -> Estimate {
-  var by_meter = Map<NodeId, Term>()
-  for id, each in terms { by_meter[id] = each }
-  Estimate.of(by_meter)
+fn estimate_of(terms: [(Term, Measurement)]) -> Estimate {
+  var by_meter = Map<NodeId, Term>(), measured: Measurements = Map()
+  for id, each in terms {
+    by_meter[id] = each.0
+    measured[id] = each.1
+  }
+
+  Estimate.of(by_meter, measured)
 }
 
 fn verdict_at_two_sigma(value: Int, variance: Int) -> Verdict {

@@ -126,6 +126,15 @@ pub proof fn equal_comparisons(a: Fraction, b: Fraction, c: Fraction, d: Fractio
   claim a.exceeds(b) == c.exceeds(d)
 }
 
+// One step of a loop that adds up `parts`: it had `before`, and adding the last part gave `after`.
+pub proof fn adding_a_part(parts: [Fraction], before: Fraction, part: Fraction, after: Fraction) {
+  require parts.size > 0, before.equals(total(parts[..parts.size - 1]))
+  require part.equals(parts[parts.size - 1]), after.equals(before.plus(part))
+  claim after.equals(total(parts))
+
+  sum_of_equals(after, before, part, total(parts[..parts.size - 1]), parts[parts.size - 1])
+}
+
 // Neither the order of a total's parts matters, nor whether its zeros are left out.
 pub proof fn leaving_out_zeros(kept: [Fraction], places: [Size], parts: [Fraction]) {
   require places.size == kept.size

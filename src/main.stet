@@ -49,7 +49,7 @@ fn print_report(model: checker.Model, should_explain: Bool) {
   io.with_stdout(print => {
     print(report.summary(model))
     if should_explain {
-      for balance in model.balances { print(report.explanation(model, balance)) }
+      for balance in model.balances { print(report.explanation(model, balance, model.typed)) }
     }
   })
 }

@@ -2,13 +2,10 @@
 // net coefficient for each meter.
 import sorted { SortedMap }
 import ./fraction { Fraction, whole }
+import ./meters { Measurement, Meter }
 import ./ratio { Ratio }
-import ./units { Unit }
 
 part proofs/network
-
-// `uncertainty` is in the reading's unit, even if it was declared as a percentage.
-pub data Meter { name: Text, reading: Ratio, uncertainty: Ratio, unit: Unit }
 
 // A node's position in its network.
 pub type NodeId = Size
@@ -17,6 +14,9 @@ pub type Node = meter(Meter) | sum(NodeId, NodeId) | scaled(Ratio, NodeId)
 pub type Network { pub readonly nodes: List<Node> = [] }
   // Nothing is defined in terms of itself.
   claim every id, node in @nodes { node.operands_precede(id) }
+
+// What each meter measured, by its node.
+pub type Measurements = Map<NodeId, Measurement>
 
 // A meter, and how many times it counts in a formula.
 pub data Term { meter: Meter, coefficient: Ratio }

@@ -1,6 +1,8 @@
+import ./units { Unit }
+
 fn Network.add_meter(edit self, name: Str) -> NodeId {
   unit = Unit { volume: :cubic_metre }
-  @add(:meter(Meter { name, reading: Ratio(1), uncertainty: Ratio(1), unit }))
+  @add(:meter(Meter { name, reading: Ratio(1), tolerance: :amount(Ratio(1)), unit }))
 }
 
 fn Network.subtract(edit self, left: NodeId, right: NodeId) -> NodeId {

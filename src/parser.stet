@@ -3,10 +3,10 @@
 // comment-only line, ends it too, unless a parenthesis is open.
 import ./cursor { Cursor }
 import ./expression
-import ./fraction { Fraction, whole }
+import ./fraction { whole }
 import ./lexer { Keyword, Token }
 import ./line_breaks
-import ./network { Meter }
+import ./meters { Meter, Tolerance }
 import ./problems { Problem, Problems }
 import ./ratio { Ratio, decimal_value }
 import ./syntax { Body, Definition, Formula, Script, Threshold }
@@ -159,38 +159,30 @@ fn read_measurement(edit input: Cursor, name: Str) -> Body {
   amount = input.read_number("a reading")
   unit = input.read_unit("a unit, such as m3")
   _ = input.read(:plus_minus, "an uncertainty, such as `+- 2%`")
-  uncertainty = read_uncertainty(edit input, amount, unit)
+  tolerance = read_tolerance(edit input, unit)
   input.read_end(new_statement)
   :meter(Meter {
     name,
     reading: if is_negative { amount.negated() } else { amount },
-    uncertainty,
+    tolerance,
     unit,
   })
 }
 
 // A bare number is refused, since it could mean either an amount or a percentage.
-fn read_uncertainty(edit input: Cursor, amount: Ratio, unit: Unit) -> Ratio {
-  // It's the number as written, or with `%`, that many hundredths of the amount.
+fn read_tolerance(edit input: Cursor, unit: Unit) -> Tolerance {
+  // It's the number as written, and it's a percentage exactly if `%` follows.
   spec unread = (old input).rest()
   claim if succeeds {
-    unread is [figure, next, ..]
-      and result.exact().equals(
-        if next.kind == :percent {
-          amount.exact().times(decimal_value(figure.text)).over(whole(100))
-        } else {
-          decimal_value(figure.text)
-        }
-      )
+    unread is [figure, next, ..] and match result {
+      :amount(number) => next.kind != :percent and number.exact().equals(decimal_value(figure.text))
+      :percentage(number) =>
+        next.kind == :percent and number.exact().equals(decimal_value(figure.text))
+    }
   }
 
   number = input.read_number("an uncertainty of 0 or more")
-  if input.eat(:percent) {
-    hundredths = amount.times(number)
-    share = hundredths.divided_by(Ratio(100)) else panic("100 isn't zero")
-    proof taking_a_percentage(amount, decimal_value(unread[0].text), number, hundredths, share)
-    return share
-  }
+  if input.eat(:percent) { return :percentage(number) }
 
   span = input.next_span()
   its_unit = input.read_unit("`%` or `{unit}`")
@@ -201,34 +193,5 @@ fn read_uncertainty(edit input: Cursor, amount: Ratio, unit: Unit) -> Ratio {
     }
   }
 
-  number
-}
-
-proof fn taking_a_percentage(
-  amount: Ratio,
-  written: Fraction,
-  number: Ratio,
-  hundredths: Ratio,
-  share: Ratio,
-) {
-  require number.exact().equals(written),
-    hundredths.exact().equals(amount.exact().times(number.exact()))
-  require share.exact().equals(hundredths.exact().over(whole(100)))
-  claim share.exact().equals(amount.exact().times(written).over(whole(100)))
-
-  fraction.product_of_equals(
-    hundredths.exact(),
-    amount.exact(),
-    number.exact(),
-    amount.exact(),
-    written,
-  )
-  hundredth = whole(100).inverse()
-  fraction.product_of_equals(
-    share.exact(),
-    hundredths.exact(),
-    hundredth,
-    amount.exact().times(written),
-    hundredth,
-  )
+  :amount(number)
 }

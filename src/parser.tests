@@ -10,13 +10,14 @@ fn refusals(source: Str) -> List<Text> {
 
 test "an uncertainty is an amount or a percentage" {
   unit = Unit { volume: :litre, per: :second }
-  expect body_of("meter a = 250 L/s ± {each("5 L/s", "2%", "2.0 %")}")
-    == :meter(Meter { name: "a", reading: Ratio(250), uncertainty: Ratio(5), unit })
+  expect body_of("meter a = 250 L/s ± {each("5 L/s", "2%", "2.0 %")}") is :meter(meter)
+    and (meter.name, meter.reading, meter.unit) == ("a", Ratio(250), unit)
+    and meter.measure(Ratio(250)).uncertainty == Ratio(5)
 }
 
 test "a meter that ran backward still has a positive uncertainty" {
   expect body_of("meter a = -50 m3 +- 2%") is :meter(meter)
-    and (meter.reading, meter.uncertainty) == (Ratio(-50), Ratio(1))
+    and (meter.reading, meter.measure(Ratio(-50)).uncertainty) == (Ratio(-50), Ratio(1))
 }
 
 test "a reading may be missing in several ways" {

@@ -1,13 +1,18 @@
-import ./network { Meter }
+import ./meters { Meter }
 import ./parser
 
-const meters: List<(Text, Text)> = [("a", "m3"), ("b", "m3"), ("litres", "L"), ("flow", "m3/h")]
+const declared_meters: List<(Text, Text)> = [
+  ("a", "m3"),
+  ("b", "m3"),
+  ("litres", "L"),
+  ("flow", "m3/h"),
+]
 
 fn built(text: Str) -> (Network, Quantity?) {
   var network = Network(), known = Map<Text, Quantity>()
-  for (name, symbol) in meters {
+  for (name, symbol) in declared_meters {
     unit = Unit.parse(symbol) else panic("not a unit: {symbol}")
-    meter = Meter { name, reading: Ratio(1), uncertainty: Ratio(1), unit }
+    meter = Meter { name, reading: Ratio(1), tolerance: :amount(Ratio(1)), unit }
     known[name] = Quantity { node: network.add(:meter(meter)), unit }
   }
 

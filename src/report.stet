@@ -3,7 +3,8 @@ import unicode
 import ./checker { Balance, Model }
 import ./decimals
 import ./estimate { Estimate, Verdict, squared_contribution }
-import ./network { Term }
+import ./meters { Measurement }
+import ./network { Measurements, NodeId, Term }
 import ./ratio { Ratio }
 
 table verdict_text(verdict: Verdict) -> Str {
@@ -13,16 +14,17 @@ table verdict_text(verdict: Verdict) -> Str {
 }
 
 // Whether a row has the balance's name and unit, its true figures rounded, and its true verdict.
-spec fn is_true_row(cells: [Text], model: Model, balance: Balance) -> Bool {
+spec fn is_true_row(cells: [Text], model: Model, balance: Balance, measured: Measurements) -> Bool {
   opaque
   [name, value, uncertainty, threshold, unit, verdict] = cells else return false
   name == balance.name
     and unit == "{balance.quantity.unit}"
-    and (verdict == "LOSS") == (model.true_verdict(balance) == :loss)
-    and (verdict == "not significant") == (model.true_verdict(balance) == :not_significant)
+    and (verdict == "LOSS") == (model.true_verdict(balance, measured) == :loss)
+    and (verdict == "not significant")
+      == (model.true_verdict(balance, measured) == :not_significant)
     and any estimate: Estimate {
-      estimate.value.exact().equals(model.true_value(balance))
-        and estimate.variance.exact().equals(model.true_variance(balance))
+      estimate.value.exact().equals(model.true_value(balance, measured))
+        and estimate.variance.exact().equals(model.true_variance(balance, measured))
         and if figures(estimate, model.multiple) returns rounded {
           rounded == (value, uncertainty, threshold)
         }
@@ -32,8 +34,9 @@ spec fn is_true_row(cells: [Text], model: Model, balance: Balance) -> Bool {
 // A table with a row for each balance, and a count of the losses.
 pub fn summary(model: Model) -> Text {
   claim before unicode.format_table(cells, _) {
-    cells.size == model.balances.size + 1
-      and every at, balance in model.balances { is_true_row(cells[at + 1], model, balance) }
+    cells.size == model.balances.size + 1 and every at, balance in model.balances {
+      is_true_row(cells[at + 1], model, balance, model.typed)
+    }
   }
 
   claim last unicode.format_table returned laid_out and result.starts_with(laid_out)
@@ -41,11 +44,14 @@ pub fn summary(model: Model) -> Text {
   var rows: List<List<Text>> = [["balance", "value", "uncertainty", "threshold", "unit", "verdict"]]
   var losses = 0
   for done, balance in model.balances {
-    invariant rows.size == done + 1
-      and every at in 0..done { is_true_row(rows[at + 1], model, model.balances[at]) }
-    invariant losses == model.balances[..done].count(each => model.true_verdict(each) == :loss)
+    invariant rows.size == done + 1 and every at in 0..done {
+      is_true_row(rows[at + 1], model, model.balances[at], model.typed)
+    }
 
-    (cells, verdict) = row(model, balance)
+    invariant losses
+      == model.balances[..done].count(each => model.true_verdict(each, model.typed) == :loss)
+
+    (cells, verdict) = row(model, balance, model.terms(balance), model.typed)
     if verdict == :loss { losses += 1 }
     rows.push(cells)
   }
@@ -54,10 +60,17 @@ pub fn summary(model: Model) -> Text {
   "{table}\n{footer(model, losses)}\n"
 }
 
-fn row(model: Model, balance: Balance) -> (List<Text>, Verdict) {
-  claim is_true_row(result.0, model, balance) and result.1 == model.true_verdict(balance)
+fn row(
+  model: Model,
+  balance: Balance,
+  terms: Map<NodeId, Term>,
+  measured: Measurements,
+) -> (List<Text>, Verdict) {
+  proved require model.network.reduces_to(balance.quantity.node, terms)
+  claim is_true_row(result.0, model, balance, measured)
+  claim result.1 == model.true_verdict(balance, measured)
 
-  (estimate, verdict) = model.assess(balance)
+  (estimate, verdict) = model.assess(balance, terms, measured)
   (value, uncertainty, threshold) = figures(estimate, model.multiple)
   unit = "{balance.quantity.unit}"
   ([balance.name, value, uncertainty, threshold, unit, verdict_text(verdict)], verdict)
@@ -74,7 +87,8 @@ fn figures(estimate: Estimate, multiple: Ratio) -> (Text, Text, Text) {
 }
 
 fn footer(model: Model, losses: Int) -> Text {
-  proved require losses == model.balances.count(each => model.true_verdict(each) == :loss)
+  proved require losses
+    == model.balances.count(each => model.true_verdict(each, model.typed) == :loss)
 
   noun = if model.balances.size == 1 { "balance" } else { "balances" }
   count = "{losses} of {model.balances.size} {noun}"
@@ -89,12 +103,14 @@ fn places_to_show(estimate: Estimate) -> Size {
 }
 
 // Shows how a balance comes from its meters, with those that make it most uncertain first.
-pub fn explanation(model: Model, balance: Balance) -> Text {
+pub fn explanation(model: Model, balance: Balance, measured: Measurements) -> Text {
   by_meter = model.terms(balance)
-  places = places_to_show(Estimate.of(by_meter))
-  terms = by_meter.values().sorted_by(term => term.meter.name[..])
-  counted = terms.filter(term => not term.coefficient.is_zero())
-  canceled = terms.filter(term => term.coefficient.is_zero()).map(term => term.meter.name)
+  places = places_to_show(Estimate.of(by_meter, measured))
+  var terms = by_meter.map((id, term) => (term, measured[id]))
+  terms.sort_by(((term, _)) => term.meter.name[..])
+  counted = terms.filter(((term, _)) => not term.coefficient.is_zero())
+  canceled =
+    terms.filter(((term, _)) => term.coefficient.is_zero()).map(((term, _)) => term.meter.name)
 
   var text = "\n{balance.name}, in {balance.quantity.unit}:\n"
   if not counted.is_empty() {
@@ -105,19 +121,20 @@ pub fn explanation(model: Model, balance: Balance) -> Text {
   text
 }
 
-fn meter_table(terms: [Term], places: Size) -> Text {
-  var ranked = terms.map(term => (term, squared_contribution(term)))
-  ranked.sort_with((a, b) => a.1.exceeds(b.1))
+fn meter_table(terms: [(Term, Measurement)], places: Size) -> Text {
+  var ranked =
+    terms.map(((term, measured)) => (term, measured, squared_contribution(term, measured)))
+  ranked.sort_with((a, b) => a.2.exceeds(b.2))
 
   var rows: List<List<Text>> = [
     ["meter", "coefficient", "reading", "uncertainty", "unit", "contribution"],
   ]
-  for (term, square) in ranked {
+  for (term, measured, square) in ranked {
     rows.push([
       term.meter.name,
       decimals.exact(term.coefficient),
-      decimals.exact(term.meter.reading),
-      "± {decimals.exact(term.meter.uncertainty)}",
+      decimals.exact(measured.reading),
+      "± {decimals.exact(measured.uncertainty)}",
       "{term.meter.unit}",
       "± {decimals.fixed_root(square, places)}",
     ])

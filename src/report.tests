@@ -203,7 +203,7 @@ test "the explanation of a drawn balance has each meter once, with its net coeff
   model = checker.check(file.write(edit rng))
   for position, balance in file.balances() {
     (value, variance) = value_and_variance(file, balance.water)
-    explained = explanation(model, model.balances[position])
+    explained = explanation(model, model.balances[position], model.typed)
     for at, meter in file.meters {
       expected = balance.water.coefficients[at]
       rows = explained.lines().filter(line => line.starts_with("  {meter.name} "))

@@ -1,5 +1,5 @@
 // A file as it was written, before any name is looked up.
-import ./network { Meter }
+import ./meters { Meter }
 import ./problems { Problem, Span }
 import ./ratio { Ratio }
 import ./units { Unit }

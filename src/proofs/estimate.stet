@@ -34,80 +34,80 @@ pub proof fn flags_losses_above_the_threshold(
 }
 
 // However poor a meter between two districts is, it can't blur their combined balance.
-pub proof fn shared_meter_adds_no_uncertainty(network: Network, both: NodeId, link: NodeId) {
+pub proof fn shared_meter_adds_no_uncertainty(
+  network: Network,
+  measured: Measurements,
+  both: NodeId,
+  link: NodeId,
+) {
   require network.nodes.get(both) is some(:sum(north, south))
     and network.coefficient(north, link).equals(network.coefficient(south, link).times(whole(-1)))
-  claim if network.reduce(both) returns terms and terms.get(link) is some(term) {
-    water_of(term).top == 0 and square_of(term).top == 0
+  claim if network.reduce(both) returns terms {
+    water_of(terms, measured, link).top == 0 and square_of(terms, measured, link).top == 0
   }
 
   prove network.coefficient(both, link).top == 0
 }
 
 proof fn adding_a_term(
-  terms: [Term],
+  terms: Map<NodeId, Term>,
+  measured: Measurements,
+  ids: [NodeId],
   before: Estimate,
   water: Ratio,
   square: Ratio,
   after: Estimate,
 ) {
-  require terms.size > 0
+  require ids.size > 0
 
-  spec last = terms[terms.size - 1]
-  spec earlier = terms[..terms.size - 1]
-  spec exact_water = last.coefficient.exact().times(last.meter.reading.exact())
-  spec exact_square = last.coefficient.exact().times(last.meter.uncertainty.exact()).squared()
+  spec last = ids[ids.size - 1]
+  spec earlier = ids[..ids.size - 1]
 
-  require before.value.exact().equals(net_water(earlier)), water.exact().equals(exact_water)
-  require before.variance.exact().equals(sum_of_squares(earlier)),
-    square.exact().equals(exact_square)
+  require before.is_sum(terms, measured, earlier)
+  require water.exact().equals(water_of(terms, measured, last))
+  require square.exact().equals(square_of(terms, measured, last))
   require after.value.exact().equals(before.value.exact().plus(water.exact()))
   require after.variance.exact().equals(before.variance.exact().plus(square.exact()))
 
-  claim after.value.exact().equals(net_water(terms))
-  claim after.variance.exact().equals(sum_of_squares(terms))
+  claim after.is_sum(terms, measured, ids)
 
-  fraction.equal_sums(before.value.exact(), water.exact(), net_water(earlier), exact_water)
-  fraction.equals_is_transitive(
-    after.value.exact(),
-    before.value.exact().plus(water.exact()),
-    net_water(terms),
-  )
+  waters = ids.map(id => water_of(terms, measured, id))
+  squares = ids.map(id => square_of(terms, measured, id))
+  prove waters[..earlier.size] == earlier.map(id => water_of(terms, measured, id))
+  prove squares[..earlier.size] == earlier.map(id => square_of(terms, measured, id))
+  fraction.adding_a_part(waters, before.value.exact(), water.exact(), after.value.exact())
+  fraction.adding_a_part(squares, before.variance.exact(), square.exact(), after.variance.exact())
 }
 
 // ## A sum over a formula's terms is the sum over all of the network's meters
 
-spec fn water_of(term: Term) -> Fraction {
-  term.coefficient.exact().times(term.meter.reading.exact())
+spec fn is_counted(
+  network: Network,
+  measured: Measurements,
+  root: NodeId,
+  terms: Map<NodeId, Term>,
+  id: NodeId,
+) -> Bool {
+  water = true_water(network, measured, root, id)
+  square = true_square(network, measured, root, id)
+  if not terms.has(id) { return water.top == 0 and square.top == 0 }
+  water_of(terms, measured, id).equals(water) and square_of(terms, measured, id).equals(square)
 }
 
-spec fn square_of(term: Term) -> Fraction {
-  term.coefficient.exact().times(term.meter.uncertainty.exact()).squared()
-}
-
-proof fn as_totals(terms: [Term]) {
-  claim net_water(terms) == total(terms.map(term => water_of(term)))
-  claim sum_of_squares(terms) == total(terms.map(term => square_of(term)))
-
-  if terms.size == 0 { return }
-  last = terms.size - 1
-  as_totals(terms[..last])
-}
-
-spec fn is_counted(network: Network, root: NodeId, terms: Map<NodeId, Term>, id: NodeId) -> Bool {
-  (water, square) = (true_water(network, root, id), true_square(network, root, id))
-  term = terms.get(id) else return water.top == 0 and square.top == 0
-  water_of(term).equals(water) and square_of(term).equals(square)
-}
-
-proof fn counting_a_meter(network: Network, root: NodeId, terms: Map<NodeId, Term>, id: NodeId) {
+proof fn counting_a_meter(
+  network: Network,
+  measured: Measurements,
+  root: NodeId,
+  terms: Map<NodeId, Term>,
+  id: NodeId,
+) {
   require network.reduces_to(root, terms)
-  claim is_counted(network, root, terms, id)
+  claim is_counted(network, measured, root, terms, id)
 
   coefficient = network.coefficient(root, id)
   listed = listed_coefficient(terms, id)
-  term = terms.get(id) else return
-  (reading, error) = (term.meter.reading.exact(), term.meter.uncertainty.exact())
+  if not terms.has(id) { return }
+  (reading, error) = (reading_of(measured, id), uncertainty_of(measured, id))
   fraction.equal_products(listed, reading, coefficient, reading)
   fraction.equal_products(listed, error, coefficient, error)
   (ours, theirs) = (listed.times(error), coefficient.times(error))
@@ -116,49 +116,45 @@ proof fn counting_a_meter(network: Network, root: NodeId, terms: Map<NodeId, Ter
 
 pub proof fn counting_every_meter(
   network: Network,
+  measured: Measurements,
   root: NodeId,
   terms: Map<NodeId, Term>,
   estimate: Estimate,
 ) {
-  require network.reduces_to(root, terms)
-  require estimate.value.exact().equals(net_water(terms.values()))
-  require estimate.variance.exact().equals(sum_of_squares(terms.values()))
-  claim estimate.value.exact().equals(true_value(network, root))
-  claim estimate.variance.exact().equals(true_variance(network, root))
+  require network.reduces_to(root, terms), estimate.is_sum(terms, measured, terms.keys())
+  claim estimate.value.exact().equals(true_value(network, measured, root))
+  claim estimate.variance.exact().equals(true_variance(network, measured, root))
 
-  prove every id: NodeId { is_counted(network, root, terms, id) } by {
-    counting_a_meter(network, root, terms, id)
+  prove every id: NodeId { is_counted(network, measured, root, terms, id) } by {
+    counting_a_meter(network, measured, root, terms, id)
   }
 
-  (places, listed, ids) = (terms.keys(), terms.values(), range_list(0, network.nodes.size))
-  prove every at, id in places {
-    terms.get(id) == listed[at] and is_counted(network, root, terms, id)
+  (places, ids) = (terms.keys(), range_list(0, network.nodes.size))
+  prove every id in places {
+    terms.has(id) and is_counted(network, measured, root, terms, id)
   }
 
   prove every id in 0..network.nodes.size {
-    is_counted(network, root, terms, id) and terms.has(id) == places.has(id)
+    is_counted(network, measured, root, terms, id) and terms.has(id) == places.has(id)
   }
 
-  as_totals(listed)
+  waters = places.map(id => water_of(terms, measured, id))
+  squares = places.map(id => square_of(terms, measured, id))
+  fraction.leaving_out_zeros(waters, places, ids.map(id => true_water(network, measured, root, id)))
   fraction.leaving_out_zeros(
-    listed.map(term => water_of(term)),
+    squares,
     places,
-    ids.map(id => true_water(network, root, id)),
-  )
-  fraction.leaving_out_zeros(
-    listed.map(term => square_of(term)),
-    places,
-    ids.map(id => true_square(network, root, id)),
+    ids.map(id => true_square(network, measured, root, id)),
   )
   fraction.equals_is_transitive(
     estimate.value.exact(),
-    net_water(listed),
-    true_value(network, root),
+    total(waters),
+    true_value(network, measured, root),
   )
   fraction.equals_is_transitive(
     estimate.variance.exact(),
-    sum_of_squares(listed),
-    true_variance(network, root),
+    total(squares),
+    true_variance(network, measured, root),
   )
 }
 
