@@ -69,11 +69,11 @@ pub fn Model.assess(
   (sum, verdict)
 }
 
-// Whether `measured` has each meter's reading as it's typed, with the uncertainty for it.
+// Whether `measured` has each typed meter's reading, with the uncertainty for it.
 pub spec fn has_typed_readings(nodes: [Node], measured: Measurements) -> Bool {
   every id, node in nodes {
-    if node is :meter(meter) {
-      measured.get(id) is some(measurement) and meter.measures(meter.reading, measurement)
+    if node is :meter(meter) and meter.source is :typed(reading) {
+      measured.get(id) is some(measurement) and meter.measures(reading, measurement)
     }
   }
 }
@@ -85,7 +85,9 @@ fn measure_typed(nodes: [Node]) -> Measurements {
   for id, node in nodes {
     invariant has_typed_readings(nodes[..id], measured)
 
-    if node is :meter(meter) { measured[id] = meter.measure(meter.reading) }
+    if node is :meter(meter) and meter.source is :typed(reading) {
+      measured[id] = meter.measure(reading)
+    }
   }
 
   measured
@@ -108,12 +110,13 @@ spec fn is_honored(definition: Definition, network: Network, known: Known) -> Bo
 const start_of_file = Span { start: 0, end: 0, line: 1, column: 1 }
 
 // `source` is from `line_breaks.normalize`. `chosen_multiple` overrides the file's threshold.
-pub fn check(source: Str, take chosen_multiple: Ratio? = none) -> Model {
+// With `has_table`, a meter may leave its readings to the table, which is checked later.
+pub fn check(source: Str, take chosen_multiple: Ratio? = none, has_table: Bool = false) -> Model {
   // A file with a missing reading, a circular definition or a repeated name is never accepted.
   claim if succeeds {
     parser.parse(source) returns script
       and have_distinct_names(script.definitions)
-      and every definition in script.definitions { definition.body is not :missing_reading(_) }
+      and every definition in script.definitions { missing_at(definition, has_table) is none }
       and every chain: List<Text> { not script.is_cycle(chain) }
   }
 
@@ -139,14 +142,14 @@ pub fn check(source: Str, take chosen_multiple: Ratio? = none) -> Model {
 
   // Each missing reading gets an error at its place, whatever else is wrong with the formulas.
   claim if fails problems and parser.parse(source) returns script {
-    points_to_missing_readings(problems.list, script.definitions)
+    points_to_missing_readings(problems.list, script.definitions, has_table)
   }
 
   // So does each mistake that's found in a formula, such as a mismatch of units.
   claim every quantities.build failed mistake { fails problems and problems.list.has(mistake) }
 
   script = parser.parse(source)
-  var found = missing_readings(script.definitions), network = Network()
+  var found = missing_readings(script.definitions, has_table), network = Network()
   known = build_all(script.definitions, edit network, edit found)
   declared = declared_multiple(script, edit found)
   multiple = chosen_multiple else declared
@@ -184,20 +187,33 @@ fn is_balance(definition: Definition) -> Bool {
   definition.body is :formula(formula) and formula.is_balance
 }
 
-spec fn points_to_missing_readings(problems: [Problem], definitions: [Definition]) -> Bool {
+// Where a definition's reading is missing, if it is.
+spec fn missing_at(definition: Definition, has_table: Bool) -> Span? {
+  if definition.body is :missing_reading(span) { return span }
+  :meter(meter) = definition.body else return none
+  if meter.source is :column(_, word) and not has_table { word } else { none }
+}
+
+spec fn points_to_missing_readings(
+  problems: [Problem],
+  definitions: [Definition],
+  has_table: Bool,
+) -> Bool {
   every definition in definitions {
-    if definition.body is :missing_reading(span) {
+    if missing_at(definition, has_table) is some(span) {
       any problem in problems { problem.span == span }
     }
   }
 }
 
-fn missing_readings(definitions: [Definition]) -> List<Problem> {
-  claim points_to_missing_readings(result, definitions)
+fn missing_readings(definitions: [Definition], has_table: Bool) -> List<Problem> {
+  claim points_to_missing_readings(result, definitions, has_table)
 
-  definitions.filter_map(definition => {
-    :missing_reading(span) = definition.body else return none
-    syntax.missing_reading(definition.name, span)
+  definitions.filter_map(definition => match definition.body {
+    :missing_reading(span) => syntax.missing_reading(definition.name, span)
+    :meter(meter) if not has_table and meter.source is :column(_, word) =>
+      syntax.missing_reading(definition.name, word, "; give its table with `--readings`")
+    else => none
   })
 }
 

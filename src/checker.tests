@@ -19,6 +19,19 @@ test "a missing reading is refused, even if its meter is unused or cancels" {
     == ["1:13: missing reading for the meter `gap`"]
 }
 
+test "without a table, a meter that needs one is a missing reading, at the word that says so" {
+  meter = "meter gap = {each("logged", "register")} m3 ± 2%"
+  expect refusals([meter, "threshold 2", one_balance])
+    == ["1:13: missing reading for the meter `gap`; give its table with `--readings`"]
+  expect check("{meter}\n{one_balance}", Ratio(2), has_table: true).typed.size == 1
+}
+
+test "`logged` and `register` can be names" {
+  source = "meter logged = logged L ± 1%\nbalance register = logged\nbalance b =\nregister"
+  expect check(source, Ratio(2), has_table: true).balances.map(balance => balance.name)
+    == ["register", "b"]
+}
+
 test "problems of every kind are reported together, in order, and only at their source" {
   lines = [
     "formula mixed = a - litres",

@@ -1,15 +1,7 @@
-import ./meters { Meter }
-import ./units { Unit }
+import ./samples
 
 fn term(coefficient: Int, reading: Int, uncertainty: Int) -> (Term, Measurement) {
-  unit = Unit { volume: :cubic_metre }
-  meter = Meter {
-    name: "meter",
-    reading: Ratio(reading),
-    tolerance: :amount(Ratio(uncertainty)),
-    unit,
-  }
-
+  meter = samples.meter("meter", tolerance: :amount(Ratio(uncertainty)))
   (Term { meter, coefficient: Ratio(coefficient) }, meter.measure(Ratio(reading)))
 }
 

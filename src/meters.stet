@@ -1,9 +1,18 @@
 // A meter as it's declared, and what it measures in one period.
 import ./fraction { Fraction, whole }
+import ./problems { Span }
 import ./ratio { Ratio }
 import ./units { Unit }
 
-pub data Meter { name: Text, reading: Ratio, tolerance: Tolerance, unit: Unit }
+// `span` is the name's.
+pub data Meter { name: Text, span: Span, source: Source, tolerance: Tolerance, unit: Unit }
+
+pub type Source =
+  | typed(Ratio)
+  | column(ColumnKind, Span)  // in the table, with the place of the word that says so
+
+// A logged cell is a period's reading, and a register's is a running count.
+pub type ColumnKind = logged | register
 
 // A meter's uncertainty as it's declared. An amount is in the meter's unit.
 pub type Tolerance = amount(Ratio) | percentage(Ratio)

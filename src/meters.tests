@@ -1,6 +1,7 @@
+import ./samples
+
 fn measured(reading: Int, tolerance: Tolerance) -> Measurement {
-  meter = Meter { name: "a", reading: Ratio(reading), tolerance, unit: Unit { volume: :litre } }
-  meter.measure(Ratio(reading))
+  samples.meter("a", tolerance: tolerance).measure(Ratio(reading))
 }
 
 test "an uncertainty is an amount, or a percentage of the reading" {

@@ -1,9 +1,6 @@
-import ./units { Unit }
+import ./samples
 
-fn Network.add_meter(edit self, name: Str) -> NodeId {
-  unit = Unit { volume: :cubic_metre }
-  @add(:meter(Meter { name, reading: Ratio(1), tolerance: :amount(Ratio(1)), unit }))
-}
+fn Network.add_meter(edit self, name: Str) -> NodeId { @add(:meter(samples.meter(name))) }
 
 fn Network.subtract(edit self, left: NodeId, right: NodeId) -> NodeId {
   negated = @add(:scaled(Ratio(-1), right))

@@ -6,8 +6,8 @@ import ./expression
 import ./fraction { whole }
 import ./lexer { Keyword, Token }
 import ./line_breaks
-import ./meters { Meter, Tolerance }
-import ./problems { Problem, Problems }
+import ./meters { ColumnKind, Meter, Source, Tolerance }
+import ./problems { Problem, Problems, Span }
 import ./ratio { Ratio, decimal_value }
 import ./syntax { Body, Definition, Formula, Script, Threshold }
 import ./units { Unit }
@@ -125,6 +125,7 @@ fn read_formula(edit input: Cursor, is_balance: Bool) -> Definition {
 }
 
 // meter inlet = 1250 m3 ± 2%
+// meter works = register m3 ± 2%
 fn read_meter(edit input: Cursor, is_cut_off: Bool) -> Definition {
   name = input.read_name("a name")
   span = input.last_span()
@@ -132,41 +133,64 @@ fn read_meter(edit input: Cursor, is_cut_off: Bool) -> Definition {
 
   // The checker won't get to report this missing reading, since what follows the gap is an error.
   if is_cut_off and input.peek() is none { fail syntax.missing_reading(name, input.next_span()) }
-  Definition { name, span, body: read_measurement(edit input, name) }
+  Definition { name, span, body: read_measurement(edit input, name, span) }
 }
 
 // A missing reading isn't a mistake of syntax. It's left for the checker, so that the analyst hears
 // of it along with any problems in the formulas.
-fn read_measurement(edit input: Cursor, name: Str) -> Body {
-  // A meter only has a reading if a number is written there, and the reading is that number.
+fn read_measurement(edit input: Cursor, name: Str, span: Span) -> Body {
+  // A meter only has a typed reading if a number is written there, and the reading is that number.
   spec unread = (old input).rest()
   claim if succeeds and result is :meter(meter) {
-    meter.name == name
-      and unread is [first, second, ..]
-      and if first.kind == :minus {
-        second.kind == :number
-          and whole(-1).times(meter.reading.exact()).equals(decimal_value(second.text))
-      } else {
-        first.kind == :number and meter.reading.exact().equals(decimal_value(first.text))
-      }
+    meter.name == name and is_written(meter.source, unread)
   }
 
-  if input.peek()?.kind is none | some(:question | :word | :plus_minus) {
-    return :missing_reading(input.next_span())
+  // A flow doesn't build up, so there's no running count of one.
+  claim if succeeds and result is :meter(meter) and meter.source is :column(:register, _) {
+    not meter.unit.is_flow()
   }
 
-  is_negative = input.eat(:minus)
-  amount = input.read_number("a reading")
+  source = read_source(edit input) else return :missing_reading(input.next_span())
+  unit_span = input.next_span()
   unit = input.read_unit("a unit, such as m3")
+  if source is :column(:register, _) and unit.is_flow() {
+    message = "mismatched units: a register counts a volume, but {unit} is a flow"
+    fail Problem { span: unit_span, message }
+  }
+
   _ = input.read(:plus_minus, "an uncertainty, such as `+- 2%`")
   tolerance = read_tolerance(edit input, unit)
   input.read_end(new_statement)
-  :meter(Meter {
-    name,
-    reading: if is_negative { amount.negated() } else { amount },
-    tolerance,
-    unit,
-  })
+  :meter(Meter { name, span, source, tolerance, unit })
+}
+
+// Whether the tokens begin with this reading, or with the word for this kind of column.
+spec fn is_written(source: Source, tokens: [Token]) -> Bool {
+  first = tokens.first() else return false
+  match source {
+    :column(kind, span) => first.text == kind.name and first.span == span
+    :typed(reading) if first.kind == :minus => tokens.get(1) is some(second)
+      and second.kind == :number
+      and whole(-1).times(reading.exact()).equals(decimal_value(second.text))
+    :typed(reading) => first.kind == :number and reading.exact().equals(decimal_value(first.text))
+  }
+}
+
+// Returns none if the reading is missing. `logged` and `register` only mean anything here, so they
+// aren't keywords.
+fn read_source(edit input: Cursor) -> Source? {
+  claim if succeeds and result is some(source) { is_written(source, (old input).rest()) }
+
+  first = try input.peek()
+  if ColumnKind.from_name(first.text) is some(kind) {
+    _ = input.eat(first.kind)
+    return :column(kind, first.span)
+  }
+
+  if first.kind is :question | :word | :plus_minus { return none }
+  is_negative = input.eat(:minus)
+  amount = input.read_number("a reading")
+  :typed(if is_negative { amount.negated() } else { amount })
 }
 
 // A bare number is refused, since it could mean either an amount or a percentage.

@@ -11,18 +11,39 @@ fn refusals(source: Str) -> List<Text> {
 test "an uncertainty is an amount or a percentage" {
   unit = Unit { volume: :litre, per: :second }
   expect body_of("meter a = 250 L/s ± {each("5 L/s", "2%", "2.0 %")}") is :meter(meter)
-    and (meter.name, meter.reading, meter.unit) == ("a", Ratio(250), unit)
+    and (meter.name, meter.source, meter.unit) == ("a", :typed(Ratio(250)), unit)
     and meter.measure(Ratio(250)).uncertainty == Ratio(5)
 }
 
 test "a meter that ran backward still has a positive uncertainty" {
   expect body_of("meter a = -50 m3 +- 2%") is :meter(meter)
-    and (meter.reading, meter.measure(Ratio(-50)).uncertainty) == (Ratio(-50), Ratio(1))
+    and (meter.source, meter.measure(Ratio(-50)).uncertainty) == (:typed(Ratio(-50)), Ratio(1))
 }
 
 test "a reading may be missing in several ways" {
   rest = each("", " =", " = ?", " = ? m3 ± 2%", " = m3 ± 2%", " = ± 2%", " = NaN m3 ± 2%")
   expect body_of("meter a{rest}\nthreshold 2") is :missing_reading(span) and span.line == 1
+}
+
+test "a meter may take its readings from a column" {
+  kind = each(ColumnKind.all)
+  expect body_of("meter a = {kind.name} m3 ± 2%") is :meter(meter)
+    and meter.source is :column(its_kind, word)
+    and (its_kind, word.column, meter.tolerance) == (kind, 11, :percentage(Ratio(2)))
+}
+
+test "only a logged column can be a flow, and either kind needs its unit and uncertainty" {
+  source = """
+    meter a = logged L/s ± 2%
+    meter b = register L/s ± 2%
+    meter c = logged
+    meter d = register m3
+    """
+  expect refusals(source) == [
+    "2:20: mismatched units: a register counts a volume, but L/s is a flow",
+    "3:17: expected a unit, such as m3, but found the end of the statement",
+    "4:22: expected an uncertainty, such as `+- 2%`, but found the end of the statement",
+  ]
 }
 
 test "a statement runs on until the next keyword" {

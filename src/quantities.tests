@@ -1,5 +1,5 @@
-import ./meters { Meter }
 import ./parser
+import ./samples
 
 const declared_meters: List<(Text, Text)> = [
   ("a", "m3"),
@@ -12,7 +12,7 @@ fn built(text: Str) -> (Network, Quantity?) {
   var network = Network(), known = Map<Text, Quantity>()
   for (name, symbol) in declared_meters {
     unit = Unit.parse(symbol) else panic("not a unit: {symbol}")
-    meter = Meter { name, reading: Ratio(1), tolerance: :amount(Ratio(1)), unit }
+    meter = samples.meter(name, unit)
     known[name] = Quantity { node: network.add(:meter(meter)), unit }
   }
 

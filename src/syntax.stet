@@ -17,8 +17,8 @@ pub type Body =
   | missing_reading(Span)  // a meter, with the place where its reading should be
   | formula(Formula)
 
-pub fn missing_reading(name: Str, span: Span) -> Problem {
-  Problem { span, message: "missing reading for the meter `{name}`" }
+pub fn missing_reading(name: Str, span: Span, detail: Str = "") -> Problem {
+  Problem { span, message: "missing reading for the meter `{name}`{detail}" }
 }
 
 // The steps are in postfix order, as for a stack calculator, so nothing has to recurse however
