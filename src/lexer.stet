@@ -68,7 +68,7 @@ fn read_token(edit input: scan.Scanner) -> Kind? {
   if word == "as" { :conversion } else { :word }
 }
 
-fn begins_word(c: Char) -> Bool { unicode.is_letter(c) or c == '_' }
+pub fn begins_word(c: Char) -> Bool { unicode.is_letter(c) or c == '_' }
 
 // Many scripts write accents or vowels as marks of their own. The ³ is for `m³`.
 fn continues_word(c: Char) -> Bool {
