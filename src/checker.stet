@@ -5,7 +5,7 @@ import ./meaning { Scope }
 import ./names
 import ./network { Measurements, Network, Node, NodeId, Term }
 import ./parser
-import ./problems { Problem, Problems, Span }
+import ./problems { Problem, Problems, Span, start_of_file }
 import ./quantities { Quantity, are_in }
 import ./ratio { Ratio }
 import ./syntax { Definition, Script, Step, have_distinct_names }
@@ -106,8 +106,6 @@ spec fn is_honored(definition: Definition, network: Network, known: Known) -> Bo
     }
   }
 }
-
-const start_of_file = Span { start: 0, end: 0, line: 1, column: 1 }
 
 // `source` is from `line_breaks.normalize`. `chosen_multiple` overrides the file's threshold.
 // With `has_table`, a meter may leave its readings to the table, which is checked later.

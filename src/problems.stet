@@ -6,6 +6,8 @@ import unicode
 // from 1, and `column` counts characters.
 pub data Span { start: Size, end: Size, line: Int, column: Int } where start <= end
 
+pub const start_of_file = Span { start: 0, end: 0, line: 1, column: 1 }
+
 pub data Problem { span: Span, message: Text }
 
 // Why a file has no report, in the order of the file.

@@ -1,6 +1,6 @@
 // A meter for tests that don't start from a file.
 import ./meters { Meter, Tolerance }
-import ./problems { Span }
+import ./problems { start_of_file }
 import ./ratio { Ratio }
 import ./units { Unit }
 
@@ -9,6 +9,5 @@ pub fn meter(
   unit: Unit = Unit { volume: :cubic_metre },
   tolerance: Tolerance = :amount(Ratio(1)),
 ) -> Meter {
-  span = Span { start: 0, end: 0, line: 1, column: 1 }
-  Meter { name, span, source: :typed(Ratio(1)), tolerance, unit }
+  Meter { name, span: start_of_file, source: :typed(Ratio(1)), tolerance, unit }
 }
