@@ -1,22 +1,30 @@
-// The waterbalance command: reads a file of meters and formulas, and prints either the balances or
-// the file's problems.
+// The waterbalance command: reads a file of meters and formulas, and perhaps a table of readings,
+// and prints either the balances or the files' problems.
 import cli
 import io
 import ./checker
 import ./decimals
 import ./line_breaks
+import ./periods
+import ./problems { Problems }
 import ./ratio { Ratio }
 import ./report
+import ./series { Series }
 
 // Computes water balances from uncertain meter readings, and flags significant losses.
 data Options {
   file: cli.FileOrDash?,  // the meters and formulas (standard input if left out)
+  // a table with a row for each period, and a column for each logged or register meter
+  readings: cli.File?,
   threshold: Multiple?,  // flag losses above K times their uncertainty, whatever the file says
   explain: Bool,  // list each balance's meters with their net coefficients, and those that cancel
 }
 
 Options is cli.Cli {
-  file as "FILE", threshold as "-t --threshold K", explain as "-e --explain"
+  file as "FILE",
+  readings as "-r --readings CSV",
+  threshold as "-t --threshold K",
+  explain as "-e --explain"
 }
 
 type Multiple { ratio: Ratio }
@@ -41,44 +49,86 @@ fn read_source(file: cli.FileOrDash?) -> Text {
   line_breaks.normalize(input.read_all().utf8_lossy())
 }
 
-fn print_report(model: checker.Model, should_explain: Bool) {
-  claim if succeeds {
+fn read_table(file: cli.File?) -> Text? {
+  line_breaks.normalize(io.read((try file).path()).utf8_lossy())
+}
+
+fn print_problems(found: Problems, file_name: Str, source: Str) {
+  for problem in found.list { io.print_error(problem.describe(file_name, source)) }
+}
+
+fn print_report(model: checker.Model, series: Series?, should_explain: Bool) {
+  claim if succeeds and series is none {
     io.printed() is some(printed) and printed.starts_with(report.summary(model))
   }
 
+  claim if succeeds and series is some(table) {
+    io.printed() is some(printed) and printed.starts_with(report.summary_by_period(model, table))
+  }
+
   io.with_stdout(print => {
-    print(report.summary(model))
+    print(
+      if series is some(table) {
+        report.summary_by_period(model, table)
+      } else {
+        report.summary(model)
+      }
+    )
     if should_explain {
-      for balance in model.balances { print(report.explanation(model, balance, model.typed)) }
+      for balance in model.balances {
+        measured = if series is some(table) {
+          table.overall(balance.quantity.unit)
+        } else {
+          model.typed
+        }
+
+        print(report.explanation(model, balance, measured))
+      }
     }
   })
 }
 
 fn main() -> u8 {
-  // No balance is printed unless the whole file has passed its checks.
+  // No balance is printed unless the whole file has passed its checks, and so has any table.
   claim before io.with_stdout(_) { checker.check returned _ }
+  claim every periods.check failed _ { print_report never called }
   claim never uses Stdout except [print_report, cli.read, cli.report]
 
-  // A file that's accepted is reported on.
-  claim after checker.check(_, _) returned _ { print_report called }
+  // A file that's accepted is reported on, unless its table is refused.
+  claim after checker.check(_, _, _) returned _ { print_report called or periods.check failed _ }
 
   // A file that's refused ends with its own exit code, and none of its problems is kept back.
   claim every checker.check failed problems {
     result == invalid_file and io.print_error.calls.size == problems.list.size
   }
 
+  claim every periods.check failed refusal {
+    result == invalid_file
+      and io.print_error.calls.size == refusal.in_formulas.list.size + refusal.in_table.list.size
+  }
+
   options = cli.read<Options>("waterbalance") catch e { return cli.report(e) }
-  source = read_source(options.file) catch e {
+  (source, table_source) = (read_source(options.file), read_table(options.readings)) catch e {
     return io.report(unreadable_file, "waterbalance: {e}")
   }
 
-  model = checker.check(source, options.threshold?.ratio) catch problems {
-    file_name = options.file?.file()?.text() else "<stdin>"
-    for problem in problems.list { io.print_error(problem.describe(file_name, source)) }
+  file_name = options.file?.file()?.text() else "<stdin>"
+  has_table = table_source is not none
+  model = checker.check(source, options.threshold?.ratio, has_table) catch problems {
+    print_problems(problems, file_name, source)
     return invalid_file
   }
 
-  print_report(model, options.explain) catch e {
+  var series: Series? = none
+  if options.readings is some(file) and table_source is some(table) {
+    series = Series(periods.check(table, model.network.nodes)) catch refusal {
+      print_problems(refusal.in_formulas, file_name, source)
+      print_problems(refusal.in_table, file.text(), table)
+      return invalid_file
+    }
+  }
+
+  print_report(model, series, options.explain) catch e {
     return io.report(output_lost, "waterbalance: the report is incomplete: {e}")
   }
 

@@ -338,3 +338,181 @@ test "a reader that goes away ends the tool with 141" with scenarios {
     expect process.wait_for_exit(1m) == 141
   })
 }
+
+// ## A table of readings
+
+fn run_with_table(formulas: Str, table: Str, arguments: Str = "-r days.csv") -> CommandResult {
+  write_file("days.csv", table)
+  run_command(arguments, input: formulas)
+}
+
+const two_districts = """
+  threshold 2
+  meter works = register m3 +- 2%
+  meter link = register m3 +- 40 m3
+  meter homes = logged m3 +- 15 m3
+  balance north = works - link
+  balance south = link - homes
+  balance town = north + south
+
+  """
+
+const with_allowance = """
+  threshold 2
+  meter inlet = logged m3 +- 3 m3
+  meter allowance = 90 m3 +- 4 m3
+  balance north = inlet - allowance
+
+  """
+
+test "each balance has a row for each period, and a total" with scenarios {
+  table = """
+    date,works,link,homes
+    2027-01-01,50000,7000,
+    2027-01-02,51000,7980,970
+    2027-01-03,52500,8980,990
+
+    """
+  stdout = """
+    balance  period       value  uncertainty  threshold  unit  verdict
+    north    2027-01-02   20.00      ± 44.72      89.44  m3    not significant
+    north    2027-01-03  500.00      ± 50.00     100.00  m3    LOSS
+    north    total       520.00      ± 94.34     188.68  m3    LOSS
+    south    2027-01-02   10.00      ± 42.72      85.44  m3    not significant
+    south    2027-01-03   10.00      ± 42.72      85.44  m3    not significant
+    south    total        20.00      ± 85.44     170.88  m3    not significant
+    town     2027-01-02   30.00      ± 25.00      50.00  m3    not significant
+    town     2027-01-03  510.00      ± 33.54      67.08  m3    LOSS
+    town     total       540.00      ± 58.31     116.62  m3    LOSS
+
+    Flagged for a loss above 2 × its uncertainty: 2 of 6 by period, 2 of 3 overall.
+
+    """
+  with_tool(() => {
+    expect run_with_table(two_districts, table, "--readings days.csv") == CommandResult { stdout }
+  })
+}
+
+test "a tie that's repeated every day is still a tie overall" with scenarios {
+  table = "day,inlet\n2028-02-27,100\n2028-02-28,100\n2028-02-29,100\n2028-03-01,100\n"
+  stdout = """
+    balance  period      value  uncertainty  threshold  unit  verdict
+    north    2028-02-27  10.00       ± 5.00      10.00  m3    not significant
+    north    2028-02-28  10.00       ± 5.00      10.00  m3    not significant
+    north    2028-02-29  10.00       ± 5.00      10.00  m3    not significant
+    north    2028-03-01  10.00       ± 5.00      10.00  m3    not significant
+    north    total       40.00      ± 20.00      40.00  m3    not significant
+
+    Flagged for a loss above 2 × its uncertainty: 0 of 4 by period, 0 of 1 overall.
+
+    """
+  with_tool(() => {
+    expect run_with_table(with_allowance, table) == CommandResult { stdout }
+  })
+}
+
+test "a flow has a mean, and its table may come straight from a spreadsheet" with scenarios {
+  formulas = """
+    threshold 2
+    meter night = logged L/s +- 10%
+    meter use = 3.6 m3/h +- 0%
+    balance leak = night - use as L/s
+
+    """
+  table = "\u{feff}Read on,notes,\"night\"\r\n2027-01-01,\"valve shut, 2am\", 1.2 \r\n\r\n"
+    + "2027-01-02,,\"3\"\r\n2027-01-09,NA,-0.6\r\n"
+  stdout = """
+    balance  period       value  uncertainty  threshold  unit  verdict
+    leak     2027-01-01    0.20       ± 0.12       0.24  L/s   not significant
+    leak     2027-01-02    2.00       ± 0.30       0.60  L/s   LOSS
+    leak     2027-01-09  -1.600      ± 0.060      0.120  L/s   gain: check the meters
+    leak     mean          0.20       ± 0.16       0.32  L/s   not significant
+
+    Flagged for a loss above 2 × its uncertainty: 1 of 3 by period, 0 of 1 overall.
+
+    """
+  with_tool(() => {
+    expect run_with_table(formulas, table) == CommandResult { stdout }
+  })
+}
+
+test "--explain explains only the overall rows" with scenarios {
+  formulas = two_districts
+    .replace("balance north", "formula north")
+    .replace("balance south", "formula south")
+  table = """
+    date,homes,link,works
+    2027-01-01,NA,7000,50000
+    2027-01-02,970,7980,51000
+    2027-01-03,990,8980,52500
+
+    """
+  stdout = """
+    balance  period       value  uncertainty  threshold  unit  verdict
+    town     2027-01-02   30.00      ± 25.00      50.00  m3    not significant
+    town     2027-01-03  510.00      ± 33.54      67.08  m3    LOSS
+    town     total       540.00      ± 58.31     116.62  m3    LOSS
+
+    Flagged for a loss above 2 × its uncertainty: 1 of 2 by period, 1 of 1 overall.
+
+    town, in m3:
+      meter  coefficient  reading  uncertainty  unit  contribution
+      works            1     2500         ± 50  m3         ± 50.00
+      homes           -1     1960         ± 30  m3         ± 30.00
+      canceled: link
+
+    """
+  with_tool(() => {
+    expect run_with_table(formulas, table, "-r days.csv --explain") == CommandResult { stdout }
+  })
+}
+
+test "a gap in the table is pointed out, and hides every balance" with scenarios {
+  table = """
+    date,works,link,homes
+    2027-01-01,50000,7000,960
+    2027-01-02,,7980,970
+    2027-01-03,52500,8980,990
+
+    """
+  stderr = """
+    days.csv:3:12: error: missing reading for the meter `works` on 2027-01-02
+      3 | 2027-01-02,,7980,970
+        |            ^
+
+    """
+  with_tool(() => {
+    expect run_with_table(two_districts, table) == CommandResult { exit_code: 1, stderr }
+  })
+}
+
+test "an error names the file that's at fault" with scenarios {
+  falling = """
+    date,works,link,homes
+    2027-01-01,50000,9000,960
+    2027-01-02,51000,9980,970
+    2027-01-03,52500,0980,990
+
+    """
+  (formulas, table, start) = each(
+    (two_districts, falling, "days.csv:4:18: error: the register `link` falls"),
+    (with_allowance, "date,inlet\n2027-01-01,100\n\n2027-01-01,100\n", "days.csv:4:1: error:"),
+    (with_allowance, "date,inlet,allowance\n2027-01-01,100,80\n", "<stdin>:3:7: error:"),
+    (with_allowance, "date,Inlet\n2027-01-01,100\n", "<stdin>:2:15: error: missing reading"),
+
+    // The table isn't checked until the formula file is sound.
+    (with_allowance + "balance b = c", "date,inlet\n?,?\n", "<stdin>:5:13: error:"),
+  )
+  with_tool(() => {
+    outcome = run_with_table(formulas, table)
+    expect (outcome.exit_code, outcome.stdout) == (1, "")
+    expect outcome.stderr.lines() is [heading, _, _] and heading.starts_with(start)
+  })
+}
+
+test "a table that can't be read exits with 2" with scenarios {
+  with_tool(() => {
+    expect run_command("town.water -r x")
+      == CommandResult { exit_code: 2, stderr: "waterbalance: \"x\": no such file or folder\n" }
+  })
+}

@@ -6,6 +6,7 @@ import ./estimate { Estimate, Verdict, squared_contribution }
 import ./meters { Measurement }
 import ./network { Measurements, NodeId, Term }
 import ./ratio { Ratio }
+import ./series { Series }
 
 table verdict_text(verdict: Verdict) -> Str {
   :loss            => "LOSS"
@@ -60,6 +61,37 @@ pub fn summary(model: Model) -> Text {
   "{table}\n{footer(model, losses)}\n"
 }
 
+// A table with a row for each balance in each period and overall, and a count of the losses.
+pub fn summary_by_period(model: Model, series: Series) -> Text {
+  var rows: List<List<Text>> = [
+    ["balance", "period", "value", "uncertainty", "threshold", "unit", "verdict"],
+  ]
+  var period_losses = 0, overall_losses = 0
+  for balance in model.balances {
+    terms = model.terms(balance)
+    for period in series.periods {
+      (cells, verdict) = row(model, balance, terms, period.measured)
+      if verdict == :loss { period_losses += 1 }
+      rows.push(with_period(cells, "{period.date}"))
+    }
+
+    unit = balance.quantity.unit
+    (cells, verdict) = row(model, balance, terms, series.overall(unit))
+    if verdict == :loss { overall_losses += 1 }
+    rows.push(with_period(cells, if unit.is_flow() { "mean" } else { "total" }))
+  }
+
+  table = unicode.format_table(rows, [:left, :left, :right, :right, :right])
+  by_period = "{period_losses} of {model.balances.size * series.periods.size} by period"
+  overall = "{overall_losses} of {model.balances.size} overall"
+  "{table}\n{flagged(model, "{by_period}, {overall}")}\n"
+}
+
+fn with_period(take cells: List<Text>, period: Str) -> List<Text> {
+  cells.insert(1, period)
+  cells
+}
+
 fn row(
   model: Model,
   balance: Balance,
@@ -91,7 +123,10 @@ fn footer(model: Model, losses: Int) -> Text {
     == model.balances.count(each => model.true_verdict(each, model.typed) == :loss)
 
   noun = if model.balances.size == 1 { "balance" } else { "balances" }
-  count = "{losses} of {model.balances.size} {noun}"
+  flagged(model, "{losses} of {model.balances.size} {noun}")
+}
+
+fn flagged(model: Model, count: Str) -> Text {
   "Flagged for a loss above {decimals.exact(model.multiple)} × its uncertainty: {count}."
 }
 
