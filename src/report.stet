@@ -3,7 +3,6 @@ import unicode
 import ./checker { Balance, Model }
 import ./decimals
 import ./estimate { Estimate, Verdict, squared_contribution }
-import ./meters { Measurement }
 import ./network { Measurements, NodeId, Term }
 import ./ratio { Ratio }
 import ./series { Series }
@@ -139,37 +138,40 @@ fn places_to_show(estimate: Estimate) -> Size {
 
 // Shows how a balance comes from its meters, with those that make it most uncertain first.
 pub fn explanation(model: Model, balance: Balance, measured: Measurements) -> Text {
-  by_meter = model.terms(balance)
-  places = places_to_show(Estimate.of(by_meter, measured))
-  var terms = by_meter.map((id, term) => (term, measured[id]))
-  terms.sort_by(((term, _)) => term.meter.name[..])
-  counted = terms.filter(((term, _)) => not term.coefficient.is_zero())
-  canceled =
-    terms.filter(((term, _)) => term.coefficient.is_zero()).map(((term, _)) => term.meter.name)
+  terms = model.terms(balance)
+  places = places_to_show(Estimate.of(terms, measured))
+  ids = terms.keys().sorted_by(id => terms[id].meter.name[..])
+  counted = ids.filter(id => not terms[id].coefficient.is_zero())
+  canceled = ids.filter(id => terms[id].coefficient.is_zero()).map(id => terms[id].meter.name)
 
   var text = "\n{balance.name}, in {balance.quantity.unit}:\n"
   if not counted.is_empty() {
-    for line in meter_table(counted, places).lines() { text.add("  {line}\n") }
+    for line in meter_table(counted, terms, measured, places).lines() { text.add("  {line}\n") }
   }
 
   if not canceled.is_empty() { text.add("  canceled: {canceled.join(", ")}\n") }
   text
 }
 
-fn meter_table(terms: [(Term, Measurement)], places: Size) -> Text {
-  var ranked =
-    terms.map(((term, measured)) => (term, measured, squared_contribution(term, measured)))
-  ranked.sort_with((a, b) => a.2.exceeds(b.2))
+fn meter_table(
+  ids: [NodeId],
+  terms: Map<NodeId, Term>,
+  measured: Measurements,
+  places: Size,
+) -> Text {
+  var ranked = ids.map(id => (id, squared_contribution(terms[id], measured[id])))
+  ranked.sort_with((a, b) => a.1.exceeds(b.1))
 
   var rows: List<List<Text>> = [
     ["meter", "coefficient", "reading", "uncertainty", "unit", "contribution"],
   ]
-  for (term, measured, square) in ranked {
+  for (id, square) in ranked {
+    term = terms[id]
     rows.push([
       term.meter.name,
       decimals.exact(term.coefficient),
-      decimals.exact(measured.reading),
-      "± {decimals.exact(measured.uncertainty)}",
+      decimals.exact(measured[id].reading),
+      "± {decimals.exact(measured[id].uncertainty)}",
       "{term.meter.unit}",
       "± {decimals.fixed_root(square, places)}",
     ])
