@@ -111,7 +111,7 @@ fn product(left: Phrase, sign: Str, right: Phrase) -> Phrase {
 
 fn operand(text: Str) -> Phrase { Phrase { text, rank: :operand } }
 
-fn draw_decimal(edit rng: Rng) -> Text {
+pub fn draw_decimal(edit rng: Rng) -> Text {
   if rng.chance(0.5) { return "{rng.below(8)}" }
   "{rng.below(pick(edit rng, [1, 10, 2000]))}.{rng.below(100).zero_pad(rng.between(2, 4))}"
 }

@@ -4,6 +4,7 @@ import server/scenarios { CommandResult, run_command, start_command, write_file 
 import ./drawn { File, pick }
 import ./faults { Fault, FaultyFile }
 import ./layout { GappedFile }
+import ./tables { Table }
 
 const town: [u8] = embed "../examples/town.water"
 
@@ -507,6 +508,35 @@ test "an error names the file that's at fault" with scenarios {
     outcome = run_with_table(formulas, table)
     expect (outcome.exit_code, outcome.stdout) == (1, "")
     expect outcome.stderr.lines() is [heading, _, _] and heading.starts_with(start)
+  })
+}
+
+test "each gap in a drawn table gets an error, in order, however its lines are saved" (seed: u64)
+    with scenarios {
+  with_tool(() => {
+    var rng = random.new(seed), table = Table.draw(edit rng)
+    for edit column in table.columns {
+      first_needed = if column.kind == :logged { table.opening } else { 0 }
+      for edit cell in column.cells[first_needed..] {
+        if rng.chance(0.15) { cell = "§{pick(edit rng, ["", "?", "NA", "-", "1e3"])}" }
+      }
+    }
+
+    formulas = table.formulas().write(edit rng)
+    pieces = table.write(edit rng).split_text("§").list()
+    outcome = run_with_table(formulas, pieces.join(""), "-e -r days.csv")
+    expect (outcome.exit_code, outcome.stdout.is_empty())
+      == if pieces.size > 1 { (1, true) } else { (0, false) }
+    errors = outcome.stderr.lines().filter(line => line.contains(": error: "))
+    expect errors.size == pieces.size - 1
+    for at, error in errors {
+      expect error.starts_with(
+        layout.error_after(pieces[..at + 1].join("")).replace("<stdin>", "days.csv")
+      )
+    }
+
+    saved = layout.saved_with(edit rng, pieces.join(""), ["\n", "\r\n", "\r"])
+    expect run_with_table(formulas, saved, "-e -r days.csv") == outcome
   })
 }
 

@@ -1,6 +1,8 @@
 // Compares the report on generated files with two models, which call none of the program's code.
-import random
-import ./drawn { File, Number, Water, number }
+import random { Rng }
+import ./drawn { Definition, File, Number, Water, number }
+import ./periods
+import ./tables { Table }
 
 // ## A small model, in which ties are common
 // It finds a meter's coefficient by evaluating the formula with that meter at 1 and the rest at 0.
@@ -164,6 +166,23 @@ fn shows_root(text: Str, square: Number, digit: Number) -> Bool {
     and (number(text).sign() == 0 or not number(text).minus(half).squared().exceeds(square))
 }
 
+// Checks the words of a balance's row, and returns whether it's a loss.
+fn expect_exact_row(words: [Str], file: File, balance: Definition) -> Bool {
+  (value, variance) = value_and_variance(file, balance.water)
+  digit = last_digit(value, variance)
+  squared_threshold = number(file.multiple).squared().times(variance)
+  side = if value.squared().exceeds(squared_threshold) { value.sign() } else { 0 }
+
+  [name, shown, "±", uncertainty, threshold, unit, ..] = words else panic("a bad row")
+  expect name == balance.name and unit == balance.water.unit
+  expect shows_root(shown.trim_prefix("-"), value.squared(), digit)
+  expect shown.starts_with("-") == (value.sign() < 0 and number(shown).sign() != 0)
+  expect shows_root(uncertainty, variance, digit)
+  expect shows_root(threshold, squared_threshold, digit)
+  expect words[6..].join(" ") == ["gain: check the meters", "not significant", "LOSS"][side + 1]
+  side > 0
+}
+
 test "every figure and verdict of a drawn file is exact" (seed: u64) {
   var rng = random.new(seed)
   file = File.draw(edit rng)
@@ -174,20 +193,7 @@ test "every figure and verdict of a drawn file is exact" (seed: u64) {
 
   var losses = 0
   for at, balance in balances {
-    (value, variance) = value_and_variance(file, balance.water)
-    digit = last_digit(value, variance)
-    squared_threshold = number(file.multiple).squared().times(variance)
-    side = if value.squared().exceeds(squared_threshold) { value.sign() } else { 0 }
-    if side > 0 { losses += 1 }
-
-    words = lines[at + 1].words().list()
-    [name, shown, "±", uncertainty, threshold, unit, ..] = words else panic("a bad row")
-    expect name == balance.name and unit == balance.water.unit
-    expect shows_root(shown.trim_prefix("-"), value.squared(), digit)
-    expect shown.starts_with("-") == (value.sign() < 0 and number(shown).sign() != 0)
-    expect shows_root(uncertainty, variance, digit)
-    expect shows_root(threshold, squared_threshold, digit)
-    expect words[6..].join(" ") == ["gain: check the meters", "not significant", "LOSS"][side + 1]
+    if expect_exact_row(lines[at + 1].words().list(), file, balance) { losses += 1 }
   }
 
   footer = lines[lines.size - 1]
@@ -217,5 +223,68 @@ test "the explanation of a drawn balance has each meter once, with its net coeff
       square = expected.times(meter.uncertainty).squared()
       expect shows_root(contribution, square, last_digit(value, variance))
     }
+  }
+}
+
+// ## A table of readings
+
+// Returns the lines of the report, without its heading.
+fn lines_by_period(edit rng: Rng, table: Table) -> List<Text> {
+  model = checker.check(table.formulas().write(edit rng), has_table: true)
+  series = Series(periods.check(table.write(edit rng), model.network.nodes))
+  summary_by_period(model, series).lines()[1..].map(line => Text(line))
+}
+
+// Returns the row's other words, once it has checked the period.
+fn words_for(period: Str, row: Str) -> List<Str> {
+  var words = row.words().list()
+  expect words.remove(1) == period
+  words
+}
+
+test "a period's row is what typing in its readings gives" (seed: u64) {
+  var rng = random.new(seed)
+  table = Table.draw(edit rng)
+  lines = lines_by_period(edit rng, table)
+  (balances, count) = (table.file.balances().size, table.periods().size)
+  expect lines.size == balances * (count + 1) + 2
+
+  var losses = 0
+  for period, date in table.periods() {
+    typed = summary(checker.check(table.typed_in(period).write(edit rng)))
+    losses += typed.count("LOSS")
+    for at in 0..balances {
+      expect words_for(date, lines[at * (count + 1) + period])
+        == typed.lines()[at + 1].words().list()
+    }
+  }
+
+  expect lines[lines.size - 1].contains(": {losses} of {balances * count} by period, ")
+}
+
+test "every figure and verdict of an overall row is exact" (seed: u64) {
+  var rng = random.new(seed)
+  table = Table.draw(edit rng)
+  lines = lines_by_period(edit rng, table)
+  overall = File { ..table.file, meters: table.overall() }
+  count = table.periods().size
+
+  var losses = 0
+  for at, balance in overall.balances() {
+    label = if drawn.is_flow(balance.water.unit) { "mean" } else { "total" }
+    words = words_for(label, lines[at * (count + 1) + count])
+    if expect_exact_row(words, overall, balance) { losses += 1 }
+  }
+
+  expect lines[lines.size - 1].ends_with(", {losses} of {overall.balances().size} overall.")
+}
+
+test "repeating one period's readings never changes the verdict" (seed: u64) {
+  var rng = random.new(seed)
+  table = Table.draw(edit rng, repeats: true)
+  lines = lines_by_period(edit rng, table)
+  for rows in lines[..lines.size - 2].chunks(table.periods().size + 1) {
+    verdicts = rows.map(row => row.words().list()[7..].join(" "))
+    expect verdicts.all(verdict => verdict == verdicts[0])
   }
 }
