@@ -6,7 +6,6 @@ import ./checker
 import ./decimals
 import ./line_breaks
 import ./periods
-import ./problems { Problems }
 import ./ratio { Ratio }
 import ./report
 import ./series { Series }
@@ -53,10 +52,6 @@ fn read_table(file: cli.File?) -> Text? {
   line_breaks.normalize(io.read((try file).path()).utf8_lossy())
 }
 
-fn print_problems(found: Problems, file_name: Str, source: Str) {
-  for problem in found.list { io.print_error(problem.describe(file_name, source)) }
-}
-
 fn print_report(model: checker.Model, series: Series?, should_explain: Bool) {
   claim if succeeds and series is none {
     io.printed() is some(printed) and printed.starts_with(report.summary(model))
@@ -92,6 +87,14 @@ fn main() -> u8 {
   // No balance is printed unless the whole file has passed its checks, and so has any table.
   claim before io.with_stdout(_) { checker.check returned _ }
   claim every periods.check failed _ { print_report never called }
+  claim before print_report(_, series, _) {
+    if series is none {
+      checker.check(has_table: false) returned _
+    } else {
+      periods.check returned _
+    }
+  }
+
   claim never uses Stdout except [print_report, cli.read, cli.report]
 
   // A file that's accepted is reported on, unless its table is refused.
@@ -115,15 +118,16 @@ fn main() -> u8 {
   file_name = options.file?.file()?.text() else "<stdin>"
   has_table = table_source is not none
   model = checker.check(source, options.threshold?.ratio, has_table) catch problems {
-    print_problems(problems, file_name, source)
+    for problem in problems.list { io.print_error(problem.describe(file_name, source)) }
     return invalid_file
   }
 
   var series: Series? = none
   if options.readings is some(file) and table_source is some(table) {
     series = Series(periods.check(table, model.network.nodes)) catch refusal {
-      print_problems(refusal.in_formulas, file_name, source)
-      print_problems(refusal.in_table, file.text(), table)
+      messages = refusal.in_formulas.list.map(problem => problem.describe(file_name, source))
+        + refusal.in_table.list.map(problem => problem.describe(file.text(), table))
+      for message in messages { io.print_error(message) }
       return invalid_file
     }
   }
