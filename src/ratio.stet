@@ -28,8 +28,16 @@ pub spec fn decimal_value(text: [u8]) -> Fraction {
   }
 }
 
+// An empty text has a `decimal_value` of 0 too, so claims about gaps need this as well.
+pub spec fn is_decimal(text: [u8]) -> Bool {
+  (before_point, after_point) = text.cut('.')
+  decimals = after_point else []
+  before_point.size > 0 and every c in before_point + decimals { '0' <= c <= '9' }
+}
+
 // Reads digits that may have a decimal point between them, such as `12` or `0.35`.
 pub fn Ratio.parse(text: Str) -> Ratio? {
+  claim if result is not none { is_decimal(text) }
   claim if result is some(number) {
     number.exact().equals(decimal_value(text)) and number.exact().top >= 0
   }

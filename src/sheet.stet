@@ -8,9 +8,7 @@ import ./problems { Problem }
 // Adds a problem for each cell with broken quoting, and each row that doesn't match the first.
 pub fn check_shape(rows: [Row], edit found: List<Problem>) {
   claim (old found).is_prefix_of(found)
-  claim if found.is_empty() {
-    every row in rows { is_whole(row, rows[0].cells.size) }
-  }
+  claim if found.is_empty() and rows.first() is some(header) { are_whole(rows, header.cells.size) }
 
   for row in rows {
     width = rows[0].cells.size
@@ -29,6 +27,10 @@ pub fn check_shape(rows: [Row], edit found: List<Problem>) {
       })
     }
   }
+}
+
+pub spec fn are_whole(rows: [Row], width: Int) -> Bool {
+  every row in rows { is_whole(row, width) }
 }
 
 pub spec fn is_whole(row: Row, width: Int) -> Bool {
