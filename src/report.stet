@@ -60,33 +60,100 @@ pub fn summary(model: Model) -> Text {
   "{table}\n{footer(model, losses)}\n"
 }
 
+// Whether a row is a true one, but for the period's name after the balance's.
+spec fn is_true_in(
+  cells: [Text],
+  period: Str,
+  model: Model,
+  balance: Balance,
+  measured: Measurements,
+) -> Bool {
+  opaque
+  cells.size >= 2
+    and cells[1] == period
+    and is_true_row(cells[..1] + cells[2..], model, balance, measured)
+}
+
+// Whether these are the balance's rows: one for each period, in order, and then the overall one.
+spec fn are_rows_of(rows: [List<Text>], model: Model, balance: Balance, series: Series) -> Bool {
+  opaque
+  unit = balance.quantity.unit
+  label = if unit.per is none { "total" } else { "mean" }
+  rows.size == series.periods.size + 1
+    and is_true_in(rows[rows.size - 1], label, model, balance, series.overall(unit))
+    and every at, period in series.periods {
+      is_true_in(rows[at], "{period.date}", model, balance, period.measured)
+    }
+}
+
+// Whether `rows` is a heading, and then the rows of each of the first `count` balances.
+spec fn lists_balances(rows: [List<Text>], count: Int, model: Model, series: Series) -> Bool {
+  decreases rows.size
+
+  if count == 0 { return rows.size == 1 }
+  start = rows.size - series.periods.size - 1
+  start >= 0
+    and model.balances.get(count - 1) is some(last)
+    and are_rows_of(rows[start..], model, last, series)
+    and lists_balances(rows[..start], count - 1, model, series)
+}
+
 // A table with a row for each balance in each period and overall, and a count of the losses.
 pub fn summary_by_period(model: Model, series: Series) -> Text {
+  claim before unicode.format_table(cells, _) {
+    lists_balances(cells, model.balances.size, model, series)
+  }
+
+  claim last unicode.format_table returned laid_out and result.starts_with(laid_out)
+
   var rows: List<List<Text>> = [
     ["balance", "period", "value", "uncertainty", "threshold", "unit", "verdict"],
   ]
-  var period_losses = 0, overall_losses = 0
-  for balance in model.balances {
-    terms = model.terms(balance)
-    for period in series.periods {
-      (cells, verdict) = row(model, balance, terms, period.measured)
-      if verdict == :loss { period_losses += 1 }
-      rows.push(with_period(cells, "{period.date}"))
-    }
+  var losses = Losses {}
+  for done, balance in model.balances {
+    invariant lists_balances(rows, done, model, series)
 
-    unit = balance.quantity.unit
-    (cells, verdict) = row(model, balance, terms, series.overall(unit))
-    if verdict == :loss { overall_losses += 1 }
-    rows.push(with_period(cells, if unit.is_flow() { "mean" } else { "total" }))
+    rows.append(rows_by_period(model, balance, series, edit losses))
   }
 
   table = unicode.format_table(rows, [:left, :left, :right, :right, :right])
-  by_period = "{period_losses} of {model.balances.size * series.periods.size} by period"
-  overall = "{overall_losses} of {model.balances.size} overall"
+  by_period = "{losses.by_period} of {model.balances.size * series.periods.size} by period"
+  overall = "{losses.overall} of {model.balances.size} overall"
   "{table}\n{flagged(model, "{by_period}, {overall}")}\n"
 }
 
+data Losses { by_period: Int = 0, overall: Int = 0 }
+
+fn rows_by_period(
+  model: Model,
+  balance: Balance,
+  series: Series,
+  edit losses: Losses,
+) -> List<List<Text>> {
+  claim are_rows_of(result, model, balance, series) and result.size == series.periods.size + 1
+
+  terms = model.terms(balance)
+  var rows = List<List<Text>>()
+  for done, period in series.periods {
+    invariant rows.size == done and every at in 0..done {
+      is_true_in(rows[at], "{series.periods[at].date}", model, balance, series.periods[at].measured)
+    }
+
+    (cells, verdict) = row(model, balance, terms, period.measured)
+    if verdict == :loss { losses.by_period += 1 }
+    rows.push(with_period(cells, "{period.date}"))
+  }
+
+  unit = balance.quantity.unit
+  (cells, verdict) = row(model, balance, terms, series.overall(unit))
+  if verdict == :loss { losses.overall += 1 }
+  rows.push(with_period(cells, if unit.is_flow() { "mean" } else { "total" }))
+  rows
+}
+
 fn with_period(take cells: List<Text>, period: Str) -> List<Text> {
+  claim result.size >= 2 and result[1] == period and result[..1] + result[2..] == old cells
+
   cells.insert(1, period)
   cells
 }
