@@ -41,11 +41,7 @@ pub spec fn Model.true_variance(self, balance: Balance, measured: Measurements) 
 }
 
 pub spec fn Model.true_verdict(self, balance: Balance, measured: Measurements) -> Verdict {
-  estimate.true_verdict(
-    @true_value(balance, measured),
-    @true_variance(balance, measured),
-    @multiple,
-  )
+  estimate.verdict_for(@network, measured, balance.quantity.node, @multiple)
 }
 
 // Adds up a balance's meters and judges it. `terms` can be kept from one period to the next.

@@ -135,6 +135,69 @@ pub proof fn adding_a_part(parts: [Fraction], before: Fraction, part: Fraction, 
   sum_of_equals(after, before, part, total(parts[..parts.size - 1]), parts[parts.size - 1])
 }
 
+pub proof fn total_of_copies(parts: [Fraction], part: Fraction) {
+  require every each in parts { each == part }
+  claim total(parts).equals(whole(parts.size).times(part))
+
+  if parts.size == 0 { return }
+  last = parts.size - 1
+  total_of_copies(parts[..last], part)
+  equal_sums(total(parts[..last]), part, whole(last).times(part), part)
+  prove whole(last).times(part).plus(part).equals(whole(parts.size).times(part))
+  equals_is_transitive(
+    total(parts),
+    whole(last).times(part).plus(part),
+    whole(parts.size).times(part),
+  )
+}
+
+pub proof fn total_of_multiples(multiples: [Fraction], factor: Fraction, parts: [Fraction]) {
+  require multiples.size == parts.size
+  require every at, part in parts { multiples[at].equals(factor.times(part)) }
+  claim total(multiples).equals(factor.times(total(parts)))
+
+  if parts.size == 0 { return }
+  last = parts.size - 1
+  total_of_multiples(multiples[..last], factor, parts[..last])
+  adding_multiples(
+    total(multiples[..last]),
+    multiples[last],
+    factor,
+    total(parts[..last]),
+    parts[last],
+  )
+}
+
+proof fn adding_multiples(a: Fraction, b: Fraction, factor: Fraction, c: Fraction, d: Fraction) {
+  require a.equals(factor.times(c)), b.equals(factor.times(d))
+  claim a.plus(b).equals(factor.times(c.plus(d)))
+
+  equal_sums(a, b, factor.times(c), factor.times(d))
+  equals_is_transitive(a.plus(b), factor.times(c).plus(factor.times(d)), factor.times(c.plus(d)))
+}
+
+pub proof fn product_with_multiple(a: Fraction, multiple: Fraction, factor: Fraction, b: Fraction) {
+  require multiple.equals(factor.times(b))
+  claim a.times(multiple).equals(factor.times(a.times(b)))
+
+  equal_products(a, multiple, a, factor.times(b))
+  prove a.times(factor.times(b)) == factor.times(a.times(b))
+}
+
+pub proof fn square_of_multiple(multiple: Fraction, factor: Fraction, a: Fraction) {
+  require multiple.equals(factor.times(a))
+  claim multiple.squared().equals(factor.squared().times(a.squared()))
+
+  equal_products(multiple, multiple, factor.times(a), factor.times(a))
+  square_of_product(factor, a)
+}
+
+pub proof fn comparing_multiples(factor: Fraction, a: Fraction, b: Fraction) {
+  require factor.top > 0
+  claim factor.times(a).exceeds(factor.times(b)) == a.exceeds(b)
+  claim (factor.times(a).top > 0) == (a.top > 0) and factor.squared().top > 0
+}
+
 // Neither the order of a total's parts matters, nor whether its zeros are left out.
 pub proof fn leaving_out_zeros(kept: [Fraction], places: [Size], parts: [Fraction]) {
   require places.size == kept.size

@@ -1,5 +1,6 @@
 // A table's periods, and what each meter measured over all of them.
-import ./estimate { reading_of, uncertainty_of }
+import ./checker { Balance, Model }
+import ./estimate { is_scaled, reading_of, uncertainty_of }
 import ./fraction { Fraction, total, whole }
 import ./meters { Measurement }
 import ./network { Measurements, NodeId }

@@ -179,3 +179,126 @@ pub proof fn same_verdict(
     square.times(variance),
   )
 }
+
+// ## Scaling every reading and uncertainty alike changes no verdict
+
+pub spec fn is_scaled(
+  scaled: Measurements,
+  factor: Fraction,
+  measured: Measurements,
+  id: NodeId,
+) -> Bool {
+  reading_of(scaled, id).equals(factor.times(reading_of(measured, id)))
+    and uncertainty_of(scaled, id).equals(factor.times(uncertainty_of(measured, id)))
+}
+
+pub spec fn verdict_for(
+  network: Network,
+  measured: Measurements,
+  root: NodeId,
+  multiple: Ratio,
+) -> Verdict {
+  true_verdict(
+    true_value(network, measured, root),
+    true_variance(network, measured, root),
+    multiple,
+  )
+}
+
+pub proof fn scaling_keeps_the_verdict(
+  network: Network,
+  root: NodeId,
+  multiple: Ratio,
+  scaled: Measurements,
+  factor: Fraction,
+  measured: Measurements,
+) {
+  require factor.top > 0, every id: NodeId { is_scaled(scaled, factor, measured, id) }
+  claim verdict_for(network, scaled, root, multiple)
+    == verdict_for(network, measured, root, multiple)
+
+  prove every id in 0..network.nodes.size {
+    true_water(network, scaled, root, id)
+        .equals(factor.times(true_water(network, measured, root, id)))
+      and true_square(network, scaled, root, id)
+        .equals(factor.squared().times(true_square(network, measured, root, id)))
+  } by {
+    scaling_a_meter(network, root, scaled, factor, measured, id)
+  }
+
+  ids = range_list(0, network.nodes.size)
+  fraction.total_of_multiples(
+    ids.map(id => true_water(network, scaled, root, id)),
+    factor,
+    ids.map(id => true_water(network, measured, root, id)),
+  )
+  fraction.total_of_multiples(
+    ids.map(id => true_square(network, scaled, root, id)),
+    factor.squared(),
+    ids.map(id => true_square(network, measured, root, id)),
+  )
+  scaling_the_sums(
+    true_value(network, scaled, root),
+    true_variance(network, scaled, root),
+    factor,
+    true_value(network, measured, root),
+    true_variance(network, measured, root),
+    multiple,
+  )
+}
+
+proof fn scaling_a_meter(
+  network: Network,
+  root: NodeId,
+  scaled: Measurements,
+  factor: Fraction,
+  measured: Measurements,
+  id: NodeId,
+) {
+  require is_scaled(scaled, factor, measured, id)
+  claim true_water(network, scaled, root, id)
+    .equals(factor.times(true_water(network, measured, root, id)))
+  claim true_square(network, scaled, root, id)
+    .equals(factor.squared().times(true_square(network, measured, root, id)))
+
+  some(:meter(_)) = network.nodes.get(id) else return
+  coefficient = network.coefficient(root, id)
+  (error, scaled_error) = (uncertainty_of(measured, id), uncertainty_of(scaled, id))
+  fraction.product_with_multiple(
+    coefficient,
+    reading_of(scaled, id),
+    factor,
+    reading_of(measured, id),
+  )
+  fraction.product_with_multiple(coefficient, scaled_error, factor, error)
+  fraction.square_of_multiple(coefficient.times(scaled_error), factor, coefficient.times(error))
+}
+
+proof fn scaling_the_sums(
+  scaled_value: Fraction,
+  scaled_variance: Fraction,
+  factor: Fraction,
+  value: Fraction,
+  variance: Fraction,
+  multiple: Ratio,
+) {
+  require factor.top > 0, scaled_value.equals(factor.times(value))
+  require scaled_variance.equals(factor.squared().times(variance))
+  claim true_verdict(scaled_value, scaled_variance, multiple)
+    == true_verdict(value, variance, multiple)
+
+  square = multiple.exact().squared()
+  fraction.equal_signs(scaled_value, factor.times(value))
+  fraction.comparing_multiples(factor, value, whole(0))
+
+  // Both sides of the comparison grow by the factor's square.
+  fraction.square_of_multiple(scaled_value, factor, value)
+  fraction.product_with_multiple(square, scaled_variance, factor.squared(), variance)
+  fraction.equal_comparisons(
+    scaled_value.squared(),
+    square.times(scaled_variance),
+    factor.squared().times(value.squared()),
+    factor.squared().times(square.times(variance)),
+  )
+  fraction.comparing_multiples(factor.squared(), value.squared(), square.times(variance))
+}

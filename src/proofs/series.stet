@@ -1,6 +1,61 @@
 // Lemmas about a meter's sums over the periods.
 part of series
 
+// More days of the same readings are no more evidence of a leak, and no less.
+pub proof fn repeating_keeps_the_verdict(
+  model: Model,
+  balance: Balance,
+  series: Series,
+  measured: Measurements,
+) {
+  require every period in series.periods { period.measured == measured }
+
+  spec overall = series.overall(balance.quantity.unit)
+  claim model.true_verdict(balance, overall) == model.true_verdict(balance, measured)
+
+  share = share_for(balance.quantity.unit, series.periods.size)
+  factor = whole(series.periods.size).times(share)
+  prove factor.top > 0
+  prove every id: NodeId { is_scaled(overall, factor, measured, id) } by {
+    repeating_a_meter(overall, series.periods, share, measured, id)
+  }
+
+  estimate.scaling_keeps_the_verdict(
+    model.network, balance.quantity.node, model.multiple, overall, factor, measured,
+  )
+}
+
+proof fn repeating_a_meter(
+  overall: Measurements,
+  periods: [Period],
+  share: Fraction,
+  measured: Measurements,
+  id: NodeId,
+) {
+  require is_overall(overall, periods, share),
+    every period in periods { period.measured == measured }
+  claim is_scaled(overall, whole(periods.size).times(share), measured, id)
+
+  if not overall.has(id) { return }
+  sharing_copies(reading_of(overall, id), readings(periods, id), share, reading_of(measured, id))
+  sharing_copies(
+    uncertainty_of(overall, id),
+    uncertainties(periods, id),
+    share,
+    uncertainty_of(measured, id),
+  )
+}
+
+proof fn sharing_copies(overall: Fraction, copies: [Fraction], share: Fraction, one: Fraction) {
+  require overall.equals(total(copies).times(share)), every each in copies { each == one }
+  claim overall.equals(whole(copies.size).times(share).times(one))
+
+  count = whole(copies.size)
+  fraction.total_of_copies(copies, one)
+  fraction.product_of_equals(overall, total(copies), share, count.times(one), share)
+  prove count.times(one).times(share) == count.times(share).times(one)
+}
+
 spec fn is_sum(sum: Measurement, periods: [Period], id: NodeId) -> Bool {
   sum.reading.exact().equals(total(readings(periods, id)))
     and sum.uncertainty.exact().equals(total(uncertainties(periods, id)))
