@@ -61,10 +61,16 @@ spec fn has_all(nodes: [Node], rows: [Row], first: Int, readings: Readings) -> B
   }
 }
 
+spec fn has_register(nodes: [Node]) -> Bool {
+  any node in nodes {
+    node is :meter(meter) and meter.source is :column(:register, _)
+  }
+}
+
 // `source` is from `line_breaks.normalize`, and `nodes` are a sound formula file's.
 pub fn check(source: Str, nodes: [Node]) -> List<Period> {
   // No row is skipped, and no meter has a reading that isn't written down for it.
-  spec first = if nodes.any(is_register) { 2 } else { 1 }
+  spec first = if has_register(nodes) { 2 } else { 1 }
   claim if succeeds and cells.split(source) returns rows {
     result.size >= 1
       and result.size == rows.size - first
