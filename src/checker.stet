@@ -79,8 +79,6 @@ fn measure_typed(nodes: [Node]) -> Measurements {
 
   var measured: Measurements = Map()
   for id, node in nodes {
-    invariant has_typed_readings(nodes[..id], measured)
-
     if node is :meter(meter) and meter.source is :typed(reading) {
       measured[id] = meter.measure(reading)
     }

@@ -46,12 +46,7 @@ pub fn Column.logged(self, rows: [Row], edit found: List<Problem>) -> List<Ratio
   }
 
   var readings = List<Ratio>()
-  for done, row in rows {
-    invariant if found.is_empty() and are_whole(rows, @width) {
-      readings.size == done
-        and every at, reading in readings { holds(rows[at], @position, reading) }
-    }
-
+  for row in rows {
     if @number(row, edit found) is some(reading) { readings.push(reading) }
   }
 

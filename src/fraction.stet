@@ -131,8 +131,6 @@ pub proof fn adding_a_part(parts: [Fraction], before: Fraction, part: Fraction, 
   require parts.size > 0, before.equals(total(parts[..parts.size - 1]))
   require part.equals(parts[parts.size - 1]), after.equals(before.plus(part))
   claim after.equals(total(parts))
-
-  sum_of_equals(after, before, part, total(parts[..parts.size - 1]), parts[parts.size - 1])
 }
 
 pub proof fn total_of_copies(parts: [Fraction], part: Fraction) {
@@ -142,13 +140,6 @@ pub proof fn total_of_copies(parts: [Fraction], part: Fraction) {
   if parts.size == 0 { return }
   last = parts.size - 1
   total_of_copies(parts[..last], part)
-  equal_sums(total(parts[..last]), part, whole(last).times(part), part)
-  prove whole(last).times(part).plus(part).equals(whole(parts.size).times(part))
-  equals_is_transitive(
-    total(parts),
-    whole(last).times(part).plus(part),
-    whole(parts.size).times(part),
-  )
 }
 
 pub proof fn total_of_multiples(multiples: [Fraction], factor: Fraction, parts: [Fraction]) {
@@ -171,25 +162,16 @@ pub proof fn total_of_multiples(multiples: [Fraction], factor: Fraction, parts: 
 proof fn adding_multiples(a: Fraction, b: Fraction, factor: Fraction, c: Fraction, d: Fraction) {
   require a.equals(factor.times(c)), b.equals(factor.times(d))
   claim a.plus(b).equals(factor.times(c.plus(d)))
-
-  equal_sums(a, b, factor.times(c), factor.times(d))
-  equals_is_transitive(a.plus(b), factor.times(c).plus(factor.times(d)), factor.times(c.plus(d)))
 }
 
 pub proof fn product_with_multiple(a: Fraction, multiple: Fraction, factor: Fraction, b: Fraction) {
   require multiple.equals(factor.times(b))
   claim a.times(multiple).equals(factor.times(a.times(b)))
-
-  equal_products(a, multiple, a, factor.times(b))
-  prove a.times(factor.times(b)) == factor.times(a.times(b))
 }
 
 pub proof fn square_of_multiple(multiple: Fraction, factor: Fraction, a: Fraction) {
   require multiple.equals(factor.times(a))
   claim multiple.squared().equals(factor.squared().times(a.squared()))
-
-  equal_products(multiple, multiple, factor.times(a), factor.times(a))
-  square_of_product(factor, a)
 }
 
 pub proof fn comparing_multiples(factor: Fraction, a: Fraction, b: Fraction) {

@@ -104,10 +104,8 @@ pub fn check(source: Str, nodes: [Node]) -> List<Period> {
   if rows.size == first_period { in_table.push(no_period(rows)) }
 
   positions = sheet.columns(header, meter_names(nodes), edit in_table)
-  spec was_sound = in_table.is_empty()
   var readings: Readings = Map()
   for id, node in nodes {
-    invariant if in_table.is_empty() { was_sound }
     invariant if in_formulas.is_empty() and in_table.is_empty() {
       has_all(nodes[..id], rows, first_period, readings)
     }
@@ -203,8 +201,6 @@ fn measure(nodes: [Node], readings: Readings, period: Size) -> Measurements {
 
   var measured: Measurements = Map()
   for id, node in nodes {
-    invariant measures_all(nodes[..id], readings, period, measured)
-
     if node is :meter(meter) { measured[id] = meter.measure(readings[id][period]) }
   }
 

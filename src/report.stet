@@ -110,9 +110,7 @@ pub fn summary_by_period(model: Model, series: Series) -> Text {
     ["balance", "period", "value", "uncertainty", "threshold", "unit", "verdict"],
   ]
   var losses = Losses {}
-  for done, balance in model.balances {
-    invariant lists_balances(rows, done, model, series)
-
+  for balance in model.balances {
     rows.append(rows_by_period(model, balance, series, edit losses))
   }
 

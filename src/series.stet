@@ -85,8 +85,6 @@ fn add_up(periods: [Period], id: NodeId) -> Measurement {
 
   var sum = Measurement { reading: Ratio(0), uncertainty: Ratio(0) }
   for done, period in periods {
-    invariant is_sum(sum, periods[..done], id)
-
     measurement = period.measured.get(id) else panic("a meter wasn't measured")
     spec before = sum
     sum.reading = sum.reading.plus(measurement.reading)

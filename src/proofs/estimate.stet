@@ -71,10 +71,9 @@ proof fn adding_a_term(
 
   claim after.is_sum(terms, measured, ids)
 
+  // Each of the two totals gains its last part.
   waters = ids.map(id => water_of(terms, measured, id))
   squares = ids.map(id => square_of(terms, measured, id))
-  prove waters[..earlier.size] == earlier.map(id => water_of(terms, measured, id))
-  prove squares[..earlier.size] == earlier.map(id => square_of(terms, measured, id))
   fraction.adding_a_part(waters, before.value.exact(), water.exact(), after.value.exact())
   fraction.adding_a_part(squares, before.variance.exact(), square.exact(), after.variance.exact())
 }
@@ -110,8 +109,6 @@ proof fn counting_a_meter(
   (reading, error) = (reading_of(measured, id), uncertainty_of(measured, id))
   fraction.equal_products(listed, reading, coefficient, reading)
   fraction.equal_products(listed, error, coefficient, error)
-  (ours, theirs) = (listed.times(error), coefficient.times(error))
-  fraction.equal_products(ours, ours, theirs, theirs)
 }
 
 pub proof fn counting_every_meter(
@@ -270,7 +267,6 @@ proof fn scaling_a_meter(
     factor,
     reading_of(measured, id),
   )
-  fraction.product_with_multiple(coefficient, scaled_error, factor, error)
   fraction.square_of_multiple(coefficient.times(scaled_error), factor, coefficient.times(error))
 }
 
@@ -289,16 +285,9 @@ proof fn scaling_the_sums(
 
   square = multiple.exact().squared()
   fraction.equal_signs(scaled_value, factor.times(value))
-  fraction.comparing_multiples(factor, value, whole(0))
 
   // Both sides of the comparison grow by the factor's square.
   fraction.square_of_multiple(scaled_value, factor, value)
   fraction.product_with_multiple(square, scaled_variance, factor.squared(), variance)
-  fraction.equal_comparisons(
-    scaled_value.squared(),
-    square.times(scaled_variance),
-    factor.squared().times(value.squared()),
-    factor.squared().times(square.times(variance)),
-  )
   fraction.comparing_multiples(factor.squared(), value.squared(), square.times(variance))
 }

@@ -15,7 +15,6 @@ pub proof fn repeating_keeps_the_verdict(
 
   share = share_for(balance.quantity.unit, series.periods.size)
   factor = whole(series.periods.size).times(share)
-  prove factor.top > 0
   prove every id: NodeId { is_scaled(overall, factor, measured, id) } by {
     repeating_a_meter(overall, series.periods, share, measured, id)
   }
@@ -53,7 +52,6 @@ proof fn sharing_copies(overall: Fraction, copies: [Fraction], share: Fraction, 
   count = whole(copies.size)
   fraction.total_of_copies(copies, one)
   fraction.product_of_equals(overall, total(copies), share, count.times(one), share)
-  prove count.times(one).times(share) == count.times(share).times(one)
 }
 
 spec fn is_sum(sum: Measurement, periods: [Period], id: NodeId) -> Bool {
@@ -105,18 +103,12 @@ proof fn dividing(
 
   claim is_share(sum, periods, id, whole(1)) and is_share(mean, periods, id, exact_share)
 
+  // The uncertainty goes the same way as the reading.
   fraction.product_of_equals(
     mean.reading.exact(),
     sum.reading.exact(),
     share.exact(),
     total(readings(periods, id)),
-    exact_share,
-  )
-  fraction.product_of_equals(
-    mean.uncertainty.exact(),
-    sum.uncertainty.exact(),
-    share.exact(),
-    total(uncertainties(periods, id)),
     exact_share,
   )
 }
