@@ -1,7 +1,12 @@
 # Notes
 
 ## Open questions about the spec
-None.
+- Should a day that has no row at all be an error? The periods' lengths play no part, so today it
+  isn't. But a register's next rise then covers two days, while a logged cell may cover one, and that
+  can show as a loss.
+- Should a quoted cell be allowed to run over several lines? Today it is, as spreadsheets export notes
+  that way. So two hand-typed quotes in a column of notes, such as ditto marks, make one cell, and the
+  rows after the first mark, down to the second, aren't periods.
 
 ## Rules that must always hold
 1. Each meter counts once in a balance, with its net coefficient. One that leaves a district and

@@ -35,6 +35,7 @@ The poor `link` meter hides the loss in each district, but it cancels out of `to
 - `--explain` also lists each balance's meters, with their net coefficients and contributions to
   the uncertainty, and names those that canceled.
 - `--threshold K` overrides the file's threshold.
+- `--readings CSV` takes many periods' readings from [a table](#a-table-of-readings).
 - With no file, or `-`, it reads standard input.
 
 If the file has any problem, no balance is shown, and each error points to its place:
@@ -44,14 +45,16 @@ If the file has any problem, no balance is shown, and each error points to its p
       1 | meter inlet = ? m3 +- 1%
         |               ^
 
-The exit code is 0 for a report (with or without losses), 1 for problems in the file, 2 for a wrong
-command line or an unreadable file, and 3 if the report couldn't be written.
+The exit code is 0 for a report (with or without losses), 1 for problems in the file or the table, 2
+for a wrong command line or an unreadable file, and 3 if the report couldn't be written.
 
 ## The language
 
 | Statement | Meaning |
 |-|-|
 | `meter NAME = 400 m3 ± 8 m3` | A reading and its uncertainty, in the same unit or as in `± 2%`. You can type `+-` or `+/-` for `±`. |
+| `meter NAME = logged m3 ± 2%` | A meter whose column in the table has each period's reading, which may be negative. |
+| `meter NAME = register m3 ± 2%` | A meter whose column has a running count of a volume. Its reading is the rise since the row above. |
 | `formula NAME = …` | A step along the way, which isn't reported. |
 | `balance NAME = …` | A formula that's reported. Write what enters minus what leaves or is used, so that a loss is positive. |
 | `threshold 2` | Flag a loss that's more than this many times its uncertainty. There's no default. |
@@ -96,6 +99,78 @@ nesting, and 200,000 meters take about two seconds. Three kinds of file are slow
 
 Each balance is worked out afresh from its meters, so make a step a `formula` if it needn't be shown.
 
+## A table of readings
+
+    ./waterbalance examples/days.water --readings examples/days.csv
+
+Those files are:
+
+    # Two districts, with their readings in days.csv.
+    threshold 2
+
+    meter works = register m3 ± 2%
+    meter link  = register m3 ± 40 m3
+    meter homes = logged m3 ± 15 m3
+
+    balance north = works - link
+    balance south = link - homes
+    balance town  = north + south
+
+and:
+
+    date,works,link,homes
+    2027-01-01,50000,7000,
+    2027-01-02,51000,7980,970
+    2027-01-03,52500,8980,990
+
+Each balance gets a row for each period, and then an overall row:
+
+    balance  period       value  uncertainty  threshold  unit  verdict
+    north    2027-01-02   20.00      ± 44.72      89.44  m3    not significant
+    north    2027-01-03  500.00      ± 50.00     100.00  m3    LOSS
+    north    total       520.00      ± 94.34     188.68  m3    LOSS
+    south    2027-01-02   10.00      ± 42.72      85.44  m3    not significant
+    south    2027-01-03   10.00      ± 42.72      85.44  m3    not significant
+    south    total        20.00      ± 85.44     170.88  m3    not significant
+    town     2027-01-02   30.00      ± 25.00      50.00  m3    not significant
+    town     2027-01-03  510.00      ± 33.54      67.08  m3    LOSS
+    town     total       540.00      ± 58.31     116.62  m3    LOSS
+
+    Flagged for a loss above 2 × its uncertainty: 2 of 6 by period, 2 of 3 overall.
+
+The first row names the columns. The first column, whatever its heading, has dates as `YYYY-MM-DD`,
+each later than the last. Each dated row is a period, but if any meter is a register, the first one
+only opens the registers, and its logged cells aren't read. Columns that name no meter are ignored, as
+are blank lines and the spaces around a value. Cells may be quoted. Names, numbers, line ends and
+byte-order marks are as in the formula file.
+
+A typed meter has the same reading in every period, and can't have a column too. A `logged` or
+`register` meter with no column, or no table, is a missing reading. Both words can still be names. An
+uncertainty applies to each period's reading, so a register's percentage is of its rise.
+
+For a volume, the overall row is the `total`. A meter's reading there is the sum of its periods'. One
+that reads high does so every day, so its uncertainty is the plain sum of its periods' too. Different
+meters stay independent. For a flow, the row is the `mean`, and both sums are divided by the number of
+periods. `--explain` explains only these rows.
+
+**The periods' lengths play no part.** A week counts for no more than a day in a mean, and a typed
+volume counts once in each period, however long. Dates needn't be consecutive, so a day that has no
+row at all isn't noticed: a register's next rise then covers two days, while a logged cell may cover
+one, and the difference can look like a loss.
+
+The table is checked once the formula file is sound. Each of these is an error, such as
+`days.csv:3:12: error: …`, and they're all reported in one run, with no balance shown:
+- a needed cell that's empty, or isn't a number
+- a register that falls, since it may have rolled over or been replaced
+- a bad, repeated or out-of-order date
+- a row with more or fewer cells than the first, or broken quoting
+- two columns for one meter
+- a table with no period
+
+A year of days for 2,000 meters in 50 districts, and the town that they add up to, takes about three
+seconds. The time grows with the meters in each balance, so if each of the 50 adds to the last, it's
+about 25.
+
 ## What's proved and what's tested
 
 Most proofs start from a file's statements as they were parsed, and end at the rows that are printed.
@@ -108,17 +183,30 @@ Proved about a report:
 - Before rounding, a balance's value is the sum of net coefficient × reading, and its squared
   uncertainty is the sum of (net coefficient × uncertainty)², with each meter once. A meter that
   cancels adds nothing to either.
-- Each balance has one row, in the file's order, with its name and its unit. The row says `LOSS`
-  exactly when the value exceeds the multiple times the uncertainty. Turning the sums into the
-  row's three figures is only tested.
+- Each balance has one row, in the file's order, with its name and its unit. With a table, it has
+  one for each period, in order, and then its `total` or `mean`. A row says `LOSS` exactly when the
+  value exceeds the multiple times the uncertainty. Turning the sums into the row's three figures is
+  only tested.
+
+Proved about a table that's accepted, once it has been split into cells:
+- Every dated row is a period, apart from one that opens the registers. Its date is later than the
+  last period's.
+- In every period, each meter has its typed reading, or the number in its column, or a register's
+  rise since the row above, which isn't negative. So a gap is never taken as zero or skipped.
+- That reading gets the uncertainty that it would if it were typed, and its period's rows are
+  worked out by the same rules as any others.
+- Overall, a meter's reading and its uncertainty are each the plain sum of its periods', divided by
+  their number for a flow. Each meter still counts once.
+- If every period has the same readings, the overall verdict is that of each period.
 
 Proved about errors:
 - A file with a missing reading or a repeated name gets no report, even if no balance uses the
-  faulty part.
+  faulty part. Without a table, that includes a `logged` or `register` meter.
 - Once every statement parses, each missing reading gets an error. A mistake that's found in a
   formula's arithmetic or units gets one too, at the first operation that's wrong, and sound
   arithmetic is never blamed.
-- A file that's refused has at least one error, prints a message for each, and exits with 1.
+- A file or a table that's refused has at least one error, prints a message for each and no report,
+  and exits with 1.
 
 Proved about lines:
 - Outside parentheses, no statement that's read skips a line, so nothing after a blank or
@@ -126,7 +214,7 @@ Proved about lines:
   each is on, is only tested. So is the error for what follows such a line.
 
 Proved about numbers:
-- A decimal is read exactly. A meter's reading and a `threshold` line's multiple are the numbers
+- A decimal is read exactly. A meter's typed reading and a `threshold` line's multiple are the numbers
   that are written there.
 
 Checked on every call, with a crash if it's false:
@@ -144,14 +232,18 @@ Only tested:
   the start of a line is ignored, and that U+2028 and the other four are refused.
 - The size of each unit, and telling balances from other formulas, which the claims take from the
   code.
-- That a sound file is accepted as a whole.
+- Splitting a table into rows and cells. That its rows' lengths, its quoting, two columns for one
+  meter and a typed meter's column are refused, and that every bad cell gets its own error.
+- That a sound file or table is accepted as a whole, and that the command hands each step's result
+  to the next.
 - The line, column and wording of each error.
-- The printed figures, with their square roots and rounding, the table's layout, its last line, and
+- The printed figures, with their square roots and rounding, the report's layout, its last line, and
   `--explain`.
 
 The tests compare every figure and verdict with an exact, independent model, on drawn files that use
 the whole language (src/drawn.tests). They plant ten kinds of fault in such files, and check where
 each error points (src/faults.tests). They put gaps and refused line breaks anywhere in them, and
-save them with every kind of line end (src/layout.tests). They compare the search for cycles with a
-plain one, and run the built program on formulas that are nested 100,000 deep, and on sums with
-20,000 divisors.
+save them with every kind of line end (src/layout.tests). They move those files' readings to tables,
+plant gaps there, and compare each period with its readings typed in (src/tables.tests). They compare
+the search for cycles with a plain one, and run the built program on formulas that are nested 100,000
+deep, on sums with 20,000 divisors, and on a year of days for 2,000 meters.
