@@ -1,12 +1,9 @@
 # Notes
 
 ## Open questions about the spec
-- Should a day that has no row at all be an error? The periods' lengths play no part, so today it
-  isn't. But a register's next rise then covers two days, while a logged cell may cover one, and that
-  can show as a loss.
-- Should a quoted cell be allowed to run over several lines? Today it is, as spreadsheets export notes
-  that way. So two hand-typed quotes in a column of notes, such as ditto marks, make one cell, and the
-  rows after the first mark, down to the second, aren't periods.
+- What should `--sum` do with balances in different units? The ticket doesn't say, and rules 4 and 5
+  forbid adding them. Today it's refused, even for `m3` and `kL`, with an error that points to the
+  balance in the file. The exit code is 2, since the file is sound by itself.
 
 ## Rules that must always hold
 1. Each meter counts once in a balance, with its net coefficient. One that leaves a district and
@@ -28,6 +25,10 @@
    and shared ones cancel, so repeating one period's readings never changes the verdict.
 10. A gap in my table is never taken as zero or skipped, and nor is a register that falls: I get an
     error that points to the cell, and no balance is shown.
+11. No line of my table of readings ever becomes part of a cell above it.
+12. Every other row has the same figures and verdict with `--sum` as without it, and the last line is
+    the same.
+13. The order of the names in `--sum` never changes the report.
 
 ## Other rules that a user would notice
 - An uncertainty is taken as given, as one standard uncertainty. A percentage is of the reading's
@@ -69,8 +70,9 @@
 - A register's count may be negative, so long as it doesn't fall. It's only compared with the row
   just above, so it isn't blamed while that row's cell is bad.
 - A date is out of order if it's before the nearest real date above it.
-- A quoted cell may hold commas, line ends and doubled quotes, and spaces are ignored both inside and
-  outside its quotes. Any other quote is broken quoting, even in an ignored column.
+- A quoted cell may hold commas and doubled quotes, and spaces are ignored both inside and outside its
+  quotes. Any other quote is broken quoting, even in an ignored column. One that isn't closed on its
+  line spoils the cell only as far as the next comma, and the rest of the table is still checked.
 - A row of nothing but commas isn't a blank line, and a table has no comments.
 - U+2028 and the other refused line breaks are errors anywhere in a table. A byte-order mark later in
   a line is an error in a heading or a needed cell, and harmless in any other cell.
@@ -79,3 +81,7 @@
 - Once the formula file is sound by itself, a meter that lacks its column, or is typed and has one, is
   reported first, in the same run as the table's own errors. But a table that can't be read at all
   exits with 2 before either file is checked.
+- `(sum)` is what a balance that added the named ones would be. So a meter that they share cancels,
+  and a district counts twice if it's named beside a balance that already includes it.
+- Every wrong name in `--sum` is reported in one run. The units are compared once the names are right,
+  and the first balance in the file whose unit differs from those named above it is blamed.
