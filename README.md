@@ -144,6 +144,9 @@ only opens the registers, and its logged cells aren't read. Columns that name no
 are blank lines and the spaces around a value. Cells may be quoted. Names, numbers, line ends and
 byte-order marks are as in the formula file.
 
+**A quoted cell must close on the line where it opens,** even in an ignored column. So a note that a
+spreadsheet exports over several lines is broken quoting, as is a ditto mark, and has to be tidied.
+
 A typed meter has the same reading in every period, and can't have a column too. A `logged` or
 `register` meter with no column, or no table, is a missing reading. Both words can still be names. An
 uncertainty applies to each period's reading, so a register's percentage is of its rise.

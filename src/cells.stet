@@ -5,57 +5,52 @@ import unicode
 import ./problems { Span }
 
 // `value` has no spaces or quotes around it, and is none if the quoting is broken. A doubled quote
-// stays doubled, since no name, date or number has one. `span` ends with the cell's first line.
+// stays doubled, since no name, date or number has one.
 pub data Cell { value: Str?, span: Span }
 
 // `end` is the place just after the last cell.
 pub data Row { cells: List<Cell>, end: Span } where cells.size > 0
 
-const cell_ends = ascii_set(",\n")
-
 // `source` is from `line_breaks.normalize`. Blank lines are left out.
+// It's cut into lines before any quote is read, so no cell can swallow the rows below it.
 pub fn split(source: Str) -> List<Row> {
-  var input = scan.new(source), rows = List<Row>(), cells = List<Cell>(), line = 1, column = 1
+  var rows = List<Row>(), start = 0
+  for at, text in source.split('\n') {
+    if not unicode.trim(text).is_empty() { rows.push(read_row(text, start, at + 1)) }
+    start += text.size + 1
+  }
+
+  rows
+}
+
+// `text` is one line, which begins `offset` bytes into the table.
+fn read_row(text: Str, offset: Size, line: Int) -> Row {
+  var input = scan.new(text), cells = List<Cell>(), column = 1
   loop {
     start = input.offset()
     value = read_cell(edit input)
-    text = source[start..input.offset()]
-    span = Span { start, end: start + text.find_or_end('\n'), line, column }
-    cells.push(Cell { value, span })
-    if text.cut_last('\n') is (_, some(last_line)) {
-      line += text.count("\n")
-      column = 1 + last_line.char_count()
-    } else {
-      column += text.char_count()
+    end = offset + input.offset()
+    cells.push(Cell { value, span: Span { start: offset + start, end, line, column } })
+    column += input.text_since(start).char_count()
+    if not input.eat(",") {
+      return Row { cells, end: Span { start: end, end, line, column } }
     }
 
-    if input.eat(",") {
-      column += 1
-      continue
-    }
-
-    end = Span { start: input.offset(), end: input.offset(), line, column }
-    is_blank = cells.size == 1 and unicode.trim(text).is_empty()
-    if not is_blank { rows.push(Row { cells, end }) }
-    if not input.eat("\n") { return rows }
-    cells = []
-    line += 1
-    column = 1
+    column += 1
   }
 }
 
-// Consumes a cell, up to the comma or line end that follows it.
+// Consumes a cell, up to the comma that follows it or the end of its line.
 fn read_cell(edit input: scan.Scanner) -> Str? {
   start = copy input
-  _ = input.eat_chars_while(c => c.is_space() and c != '\n')
+  _ = input.eat_chars_while(c => c.is_space())
   if read_quoted(edit input) is some(quoted) {
-    if unicode.trim(input.eat_until_one_of(cell_ends)).is_empty() { return unicode.trim(quoted) }
-    if not quoted.has('\n') { return none }
+    return if unicode.trim(input.eat_until(',')).is_empty() { unicode.trim(quoted) } else { none }
   }
 
-  // A quote that isn't properly closed doesn't swallow the rows below, so they still get checked.
+  // A quote that isn't closed doesn't swallow the cells after it, so they still get checked.
   input = start
-  text = input.eat_until_one_of(cell_ends)
+  text = input.eat_until(',')
   if text.has('"') { none } else { unicode.trim(text) }
 }
 

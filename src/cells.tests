@@ -24,7 +24,7 @@ test "blank lines are left out, but not a row of empty cells" {
 }
 
 test "a cell starts just after its comma, and its column counts characters" {
-  expect places("é, 北,\n\n\"a\n\nbc\",d") == ["1:1 1:3 1:6 1:6", "3:1 5:5 5:6"]
+  expect places("é, 北,\n\n\"a,bc\",d") == ["1:1 1:3 1:6 1:6", "3:1 3:8 3:9"]
 }
 
 test "broken quoting spoils only its own cell" {
@@ -33,10 +33,32 @@ test "broken quoting spoils only its own cell" {
   expect values("1,{cell},2\n3,\"4\"") == ["1|!|2", "3|4"]
 }
 
-test "whatever the csv library writes is read back" (seed: u64) {
+test "a quote has to close on the line where it opens" {
+  source = "1, \"a\n\nbc\",d"
+  expect values(source) == ["1|!", "!|d"]
+  expect places(source) == ["1:1 1:3 1:6", "3:1 3:5 3:6"]
+}
+
+test "each line is the row that it would be alone, whatever quotes are around it" (seed: u64) {
+  var rng = random.new(seed)
+  pieces: List<Text> = ["a", "é", " ", ",", "\"", "\""]
+  lines = List.filled_by(rng.below(6), _ => {
+    List.filled_by(rng.below(6), _ => pick(edit rng, pieces)).join("")
+  })
+
+  source = lines.join("\n")
+  expect values(source) == lines.flat_map(line => values(line))
+  expect split(source).size == lines.count(line => not line.is_blank())
+  for row in split(source) {
+    expect row.cells.map(cell => Text(source[cell.span.start..cell.span.end])).join(",")
+      == lines[row.end.line - 1]
+  }
+}
+
+test "whatever the csv library writes with no line end in a cell is read back" (seed: u64) {
   var rng = random.new(seed), writer = csv.Writer.for_programs(',', line_ending: :lf)
   var expected = List<Text>()
-  pieces: List<Text> = ["a", "é", " ", ",", "\"", "\n"]
+  pieces: List<Text> = ["a", "é", " ", ",", "\""]
   for _ in 0..rng.below(5) {
     cells = List.filled_by(2 + rng.below(3), _ => {
       List.filled_by(rng.below(5), _ => pick(edit rng, pieces)).join("")

@@ -540,6 +540,41 @@ test "each gap in a drawn table gets an error, in order, however its lines are s
   })
 }
 
+const north_and_east = """
+  threshold 2
+  meter north_in = register m3 +- 3%
+  meter north_homes = 950 m3 +- 0%
+  meter east_in = logged m3 +- 40 m3
+  meter east_homes = 500 m3 +- 0%
+  balance north = north_in - north_homes
+  balance east = east_in - east_homes
+
+  """
+
+test "two ditto marks in a column of notes are refused, and don't swallow a day" with scenarios {
+  table = """
+    date,north_in,east_in,notes
+    2027-01-01,50000,,valve shut
+    2027-01-02,51000,570,"
+    2027-01-03,52000,520,"
+    2027-01-04,53000,510,
+
+    """
+  stderr = """
+    days.csv:3:22: error: broken quoting: put quotes around the whole cell, and double any inside it; a cell can't run over several lines
+      3 | 2027-01-02,51000,570,"
+        |                      ^
+    days.csv:4:22: error: broken quoting: put quotes around the whole cell, and double any inside it; a cell can't run over several lines
+      4 | 2027-01-03,52000,520,"
+        |                      ^
+
+    """
+  with_tool(() => {
+    expect run_with_table(north_and_east, table.replace("\n", each("\n", "\r\n", "\r")))
+      == CommandResult { exit_code: 1, stderr }
+  })
+}
+
 test "a table that can't be read exits with 2" with scenarios {
   with_tool(() => {
     expect run_command("town.water -r x")

@@ -14,7 +14,8 @@ pub fn check_shape(rows: [Row], edit found: List<Problem>) {
     width = rows[0].cells.size
     broken = row.cells.filter(cell => cell.value is none)
     for cell in broken {
-      message = "broken quoting: put quotes around the whole cell, and double any inside it"
+      message = "broken quoting: put quotes around the whole cell, and double any inside it; "
+        + "a cell can't run over several lines"
       found.push(Problem { span: cell.span, message })
     }
 

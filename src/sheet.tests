@@ -37,7 +37,8 @@ test "a row has as many cells as the first" {
 }
 
 test "broken quoting is one error, wherever it is" {
-  rule = "broken quoting: put quotes around the whole cell, and double any inside it"
+  rule = "broken quoting: put quotes around the whole cell, and double any inside it; "
+    + "a cell can't run over several lines"
   expect refusals("date,no\"tes\n2027\"-01-01,\n2027-01-02,\"shut, 2am")
     == ["1:6: {rule}", "2:1: {rule}", "3:12: {rule}"]
 }

@@ -91,7 +91,7 @@ pub fn Table.overall(self) -> List<Meter> {
   })
 }
 
-const ignored_cells: List<Text> = ["", "?", "-3", "\"shut, 2am\"", "\"6\"\" pipe\n\n2027-01-01,5\""]
+const ignored_cells: List<Text> = ["", "?", "-3", "\"shut, 2am\"", "\"6\"\" pipe, 2027-01-01,5\""]
 
 // Writes the columns in any order, with one to ignore, and with quotes, spaces and blank lines.
 // A value that begins with § is marked there, at the start of its cell.
