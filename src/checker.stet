@@ -15,7 +15,8 @@ part proofs/checker
 // What each name stands for.
 type Known = Map<Text, Quantity>
 
-pub data Balance { name: Text, quantity: Quantity }
+// `span` is the name's.
+pub data Balance { name: Text, span: Span, quantity: Quantity }
 
 // Only `check` makes one, so a file that has a problem can't be reported on.
 pub type Model {
@@ -169,6 +170,7 @@ pub fn check(source: Str, take chosen_multiple: Ratio? = none, has_table: Bool =
     typed,
     balances: balances.map(balance => Balance {
       name: balance.name,
+      span: balance.span,
       quantity: known[balance.name],
     }),
     multiple: multiple else panic("a missing threshold is a problem"),
