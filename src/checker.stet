@@ -24,9 +24,21 @@ pub type Model {
   known: ProofOnly<Known>,
   pub readonly typed: Measurements,
   pub readonly balances: List<Balance>,
+  pub readonly sum: Balance? = none,  // the one that `--sum` asks for, which isn't among `balances`
   pub readonly multiple: Ratio,
 }
   claim has_typed_readings(@network.nodes, @typed)
+
+// Adds up some of the balances as a formula would, so that the meters they share cancel.
+// The sum has no place in the file, so it takes its first member's.
+pub fn Model.set_sum(edit self, members: [Balance]) {
+  require members.size > 0
+
+  first = members[0]
+  var node = first.quantity.node
+  for member in members[1..] { node = @network.add(:sum(node, member.quantity.node)) }
+  @sum = Balance { name: "(sum)", span: first.span, quantity: Quantity { ..first.quantity, node } }
+}
 
 // One term for each meter that the balance mentions, in no particular order.
 pub fn Model.terms(self, balance: Balance) -> Map<NodeId, Term> {

@@ -227,6 +227,21 @@ pub fn File.balances(self) -> List<Definition> {
   @definitions.filter(each => each.keyword == :balance)
 }
 
+// Draws some balances that share a unit, and returns their names, in any order, and their sum.
+pub fn File.draw_group(self, edit rng: Rng) -> (List<Text>, Definition) {
+  first = pick(edit rng, @balances())
+  var names: List<Text> = [first.name], water = first.water
+  for other in @balances() {
+    if other.name != first.name and other.water.unit == water.unit and rng.chance(0.8) {
+      names.push(other.name)
+      water = water.plus(other.water)
+    }
+  }
+
+  rng.shuffle(edit names)
+  (names, Definition { keyword: :balance, name: "(sum)", body: names.join(" + "), water })
+}
+
 pub fn File.statements(self, edit rng: Rng) -> List<Text> {
   var statements = @definitions.map(each => "{each.keyword.name} {each.name} = {each.body}")
   statements.insert(rng.below(statements.size + 1), "threshold {@multiple}")

@@ -31,7 +31,7 @@ spec fn is_true_row(cells: [Text], model: Model, balance: Balance, measured: Mea
     }
 }
 
-// A table with a row for each balance, and a count of the losses.
+// A table with a row for each balance and any sum, and a count of the balances' losses.
 pub fn summary(model: Model) -> Text {
   claim before unicode.format_table(cells, _) {
     cells.size == model.balances.size + 1 and every at, balance in model.balances {
@@ -55,6 +55,8 @@ pub fn summary(model: Model) -> Text {
     if verdict == :loss { losses += 1 }
     rows.push(cells)
   }
+
+  if model.sum is some(sum) { rows.push(row(model, sum, model.terms(sum), model.typed).0) }
 
   table = unicode.format_table(rows, [:left, :right, :right, :right])
   "{table}\n{footer(model, losses)}\n"
@@ -98,7 +100,7 @@ spec fn lists_balances(rows: [List<Text>], count: Int, model: Model, series: Ser
     and lists_balances(rows[..start], count - 1, model, series)
 }
 
-// A table with a row for each balance in each period and overall, and a count of the losses.
+// The same, with a row for each period and an overall one in place of each row.
 pub fn summary_by_period(model: Model, series: Series) -> Text {
   claim before unicode.format_table(cells, _) {
     lists_balances(cells, model.balances.size, model, series)
@@ -112,6 +114,11 @@ pub fn summary_by_period(model: Model, series: Series) -> Text {
   var losses = Losses {}
   for balance in model.balances {
     rows.append(rows_by_period(model, balance, series, edit losses))
+  }
+
+  if model.sum is some(sum) {
+    var uncounted = Losses {}
+    rows.append(rows_by_period(model, sum, series, edit uncounted))
   }
 
   table = unicode.format_table(rows, [:left, :left, :right, :right, :right])

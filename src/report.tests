@@ -1,6 +1,7 @@
 // Compares the report on generated files with two models, which call none of the program's code.
 import random { Rng }
 import ./drawn { Definition, File, Number, Water, number }
+import ./group
 import ./periods
 import ./tables { Table }
 
@@ -287,4 +288,53 @@ test "repeating one period's readings never changes the verdict" (seed: u64) {
     verdicts = rows.map(row => row.words().list()[7..].join(" "))
     expect verdicts.all(verdict => verdict == verdicts[0])
   }
+}
+
+// ## A sum of balances
+
+fn with_sum(take model: Model, names: [Text]) -> Model {
+  model.set_sum(group.members(names, model.balances))
+  model
+}
+
+// A wider figure in the sum's row moves the columns, so reports are compared by their words.
+fn words_by_line(printed: Str) -> List<Text> {
+  printed.lines().map(line => line.words().list().join(" "))
+}
+
+test "a drawn sum's row is exact, and nothing else changes" (seed: u64) {
+  var rng = random.new(seed)
+  file = File.draw(edit rng)
+  (names, sum) = file.draw_group(edit rng)
+  model = checker.check(file.write(edit rng))
+  printed = summary(with_sum(model, names))
+  expect summary(with_sum(model, names.reversed())) == printed
+
+  var lines = words_by_line(printed)
+  sum_row = lines.remove(1 + file.balances().size)
+  _ = expect_exact_row(sum_row.words().list(), file, sum)
+  expect lines == words_by_line(summary(model))
+}
+
+test "a drawn sum has the rows by period that a balance would, and nothing else changes" (
+  seed: u64,
+) {
+  var rng = random.new(seed)
+  table = Table.draw(edit rng)
+  (names, sum) = table.file.draw_group(edit rng)
+  (formulas, readings) = (table.formulas().write(edit rng), table.write(edit rng))
+  model = checker.check(formulas, has_table: true)
+  written_out = checker.check("{formulas}\nbalance written = {sum.body}", has_table: true)
+
+  [plain, summed, expected] = [model, with_sum(model, names), written_out].map(each => {
+    words_by_line(summary_by_period(each, Series(periods.check(readings, each.network.nodes))))
+  }) else panic("there are three reports")
+
+  (start, end) = (plain.size - 2, expected.size - 2)
+  sum_rows = expected[start..end].map(line => line.replace("written", "(sum)"))
+  expect summed == plain[..start] + sum_rows + plain[start..]
+
+  overall = File { ..table.file, meters: table.overall() }
+  label = if drawn.is_flow(sum.water.unit) { "mean" } else { "total" }
+  _ = expect_exact_row(words_for(label, summed[end - 1]), overall, sum)
 }
