@@ -36,6 +36,7 @@ The poor `link` meter hides the loss in each district, but it cancels out of `to
   the uncertainty, and names those that canceled.
 - `--threshold K` overrides the file's threshold.
 - `--readings CSV` takes many periods' readings from [a table](#a-table-of-readings).
+- `--sum NAMES` adds a row for [a group of balances](#a-sum-of-balances).
 - With no file, or `-`, it reads standard input.
 
 If the file has any problem, no balance is shown, and each error points to its place:
@@ -173,6 +174,23 @@ The table is checked once the formula file is sound. Each of these is an error, 
 A year of days for 2,000 meters in 50 districts, and the town that they add up to, takes about three
 seconds. The time grows with the meters in each balance, so if each of the 50 adds to the last, it's
 about 25.
+
+## A sum of balances
+
+    ./waterbalance examples/town.water --sum north,south
+
+The table ends with one more row, which is rounded and judged like the others:
+
+    (sum)    135.00      ± 27.32      54.64  m3    LOSS
+
+It's what `balance … = north + south` would give, so a meter between the districts cancels. **A
+district counts twice if you also name a balance that includes it,** as in `--sum north,town`. With
+`--readings`, the sum has a row for each period and an overall row. The last line doesn't count these
+rows, and `--explain` leaves them out.
+
+The names can come in any order, and spaces around them are ignored. They're checked once the formula
+file is sound, and before the table's cells. One that's empty, given twice or not a balance's is a
+wrong command line. So are balances in different units, until you convert one with `as` in the file.
 
 ## What's proved and what's tested
 

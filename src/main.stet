@@ -2,8 +2,10 @@
 // and prints either the balances or the files' problems.
 import cli
 import io
+import printf
 import ./checker
 import ./decimals
+import ./group
 import ./line_breaks
 import ./periods
 import ./ratio { Ratio }
@@ -16,6 +18,7 @@ data Options {
   // a table with a row for each period, and a column for each logged or register meter
   readings: cli.File?,
   threshold: Multiple?,  // flag losses above K times their uncertainty, whatever the file says
+  sum: Text?,  // add a row for the sum of these balances, as in north,east
   explain: Bool,  // list each balance's meters with their net coefficients, and those that cancel
 }
 
@@ -23,6 +26,7 @@ Options is cli.Cli {
   file as "FILE",
   readings as "-r --readings CSV",
   threshold as "-t --threshold K",
+  sum as "-s --sum NAMES",
   explain as "-e --explain"
 }
 
@@ -39,6 +43,7 @@ Multiple is FromText {
 }
 
 const invalid_file: u8 = 1
+const wrong_command_line: u8 = 2
 const unreadable_file: u8 = 2
 const output_lost: u8 = 3
 
@@ -83,6 +88,15 @@ fn print_report(model: checker.Model, series: Series?, should_explain: Bool) {
   })
 }
 
+fn print_refusal(refusal: group.Refusal, file_name: Str, source: Str) {
+  match refusal {
+    :wrong_names(messages) => for message in messages {
+      io.print_error("waterbalance: --sum: {printf.replace_control_chars(message)}")
+    }
+    :mismatch(problem) => io.print_error(problem.describe(file_name, source))
+  }
+}
+
 fn main() -> u8 {
   // No balance is printed unless the whole file has passed its checks, and so has any table.
   claim before io.with_stdout(_) { checker.check returned _ }
@@ -97,8 +111,10 @@ fn main() -> u8 {
 
   claim never uses Stdout except [print_report, cli.read, cli.report]
 
-  // A file that's accepted is reported on, unless its table is refused.
-  claim after checker.check(_, _, _) returned _ { print_report called or periods.check failed _ }
+  // A file that's accepted is reported on, unless its sum or its table is refused.
+  claim after checker.check(_, _, _) returned _ {
+    print_report called or group.members failed _ or periods.check failed _
+  }
 
   // A file that's refused ends with its own exit code, and none of its problems is kept back.
   claim every checker.check failed problems {
@@ -117,9 +133,18 @@ fn main() -> u8 {
 
   file_name = options.file?.file()?.text() else "<stdin>"
   has_table = table_source is not none
-  model = checker.check(source, options.threshold?.ratio, has_table) catch problems {
+  var model = checker.check(source, options.threshold?.ratio, has_table) catch problems {
     for problem in problems.list { io.print_error(problem.describe(file_name, source)) }
     return invalid_file
+  }
+
+  if options.sum is some(listed) {
+    members = group.members(group.split(listed), model.balances) catch refusal {
+      print_refusal(refusal, file_name, source)
+      return wrong_command_line
+    }
+
+    model.set_sum(members)
   }
 
   var series: Series? = none
