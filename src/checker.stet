@@ -142,6 +142,8 @@ pub fn check(source: Str, take chosen_multiple: Ratio? = none, has_table: Bool =
     (old chosen_multiple else script.thresholds.first()?.multiple) == result.multiple
   }
 
+  claim if succeeds { result.sum is none }
+
   // No file is refused without a reason.
   claim if fails problems { not problems.list.is_empty() }
 

@@ -34,9 +34,11 @@ spec fn is_true_row(cells: [Text], model: Model, balance: Balance, measured: Mea
 // A table with a row for each balance and any sum, and a count of the balances' losses.
 pub fn summary(model: Model) -> Text {
   claim before unicode.format_table(cells, _) {
-    cells.size == model.balances.size + 1 and every at, balance in model.balances {
-      is_true_row(cells[at + 1], model, balance, model.typed)
-    }
+    cells.size == model.balances.size + (if model.sum is none { 1 } else { 2 })
+      and (every at, balance in model.balances {
+        is_true_row(cells[at + 1], model, balance, model.typed)
+      })
+      and if model.sum is some(sum) { is_true_row(cells[cells.size - 1], model, sum, model.typed) }
   }
 
   claim last unicode.format_table returned laid_out and result.starts_with(laid_out)
@@ -103,7 +105,14 @@ spec fn lists_balances(rows: [List<Text>], count: Int, model: Model, series: Ser
 // The same, with a row for each period and an overall one in place of each row.
 pub fn summary_by_period(model: Model, series: Series) -> Text {
   claim before unicode.format_table(cells, _) {
-    lists_balances(cells, model.balances.size, model, series)
+    if model.sum is some(sum) {
+      start = cells.size - series.periods.size - 1
+      start >= 0
+        and lists_balances(cells[..start], model.balances.size, model, series)
+        and are_rows_of(cells[start..], model, sum, series)
+    } else {
+      lists_balances(cells, model.balances.size, model, series)
+    }
   }
 
   claim last unicode.format_table returned laid_out and result.starts_with(laid_out)
