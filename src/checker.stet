@@ -1,6 +1,6 @@
 // Turns a file into a model that can be reported on, or else finds what's wrong with it.
 import ./estimate { Estimate, Verdict }
-import ./fraction { Fraction }
+import ./fraction { Fraction, total }
 import ./meaning { Scope }
 import ./names
 import ./network { Measurements, Network, Node, NodeId, Term }
@@ -28,16 +28,67 @@ pub type Model {
   pub readonly multiple: Ratio,
 }
   claim has_typed_readings(@network.nodes, @typed)
+  claim every balance in @balances { balance.quantity.node < @network.nodes.size }
 
 // Adds up some of the balances as a formula would, so that the meters they share cancel.
 // The sum has no place in the file, so it takes its first member's.
 pub fn Model.set_sum(edit self, members: [Balance]) {
-  require members.size > 0
+  proved require members.size > 0 and every member in members {
+    member.quantity.node < @network.nodes.size and member.quantity.unit == members[0].quantity.unit
+  }
+
+  // The sum has its members' unit, and each meter's net coefficient is the total of theirs.
+  claim @sum is some(sum)
+    and sum.name == "(sum)"
+    and (every member in members { member.quantity.unit == sum.quantity.unit })
+    and is_total(@network, sum.quantity.node, old @network, members)
+
+  // Asking for a sum changes no balance's figures or verdict, whatever the meters read.
+  claim @balances == old @balances and @typed == old @typed and @multiple == old @multiple
+  claim every balance in @balances {
+    every measured: Measurements {
+      @true_value(balance, measured) == (old self).true_value(balance, measured)
+        and @true_variance(balance, measured) == (old self).true_variance(balance, measured)
+        and @true_verdict(balance, measured) == (old self).true_verdict(balance, measured)
+    }
+  } by {
+    estimate.adding_formulas(old @network, @network, measured, balance.quantity.node)
+  }
 
   first = members[0]
-  var node = first.quantity.node
-  for member in members[1..] { node = @network.add(:sum(node, member.quantity.node)) }
+  node = add_up(edit @network, members)
   @sum = Balance { name: "(sum)", span: first.span, quantity: Quantity { ..first.quantity, node } }
+}
+
+// Whether each meter counts as often at `root` as it does in all of `earlier`'s `members` together.
+spec fn is_total(network: Network, root: NodeId, earlier: Network, members: [Balance]) -> Bool {
+  every meter: NodeId {
+    network.coefficient(root, meter).equals(total(coefficients(earlier, members, meter)))
+  }
+}
+
+spec fn coefficients(network: Network, members: [Balance], meter: NodeId) -> [Fraction] {
+  members.map(member => network.coefficient(member.quantity.node, meter))
+}
+
+fn add_up(edit network: Network, members: [Balance]) -> NodeId {
+  proved require members.size > 0
+    and every member in members { member.quantity.node < network.nodes.size }
+  claim network.only_adds_formulas(old network) and is_total(network, result, old network, members)
+
+  spec start = network
+  var node = members[0].quantity.node
+  for at in 1..members.size {
+    invariant network.only_adds_formulas(start) and node < network.nodes.size
+    invariant is_total(network, node, start, members[..at])
+
+    spec before = network
+    spec so_far = node
+    node = network.add(:sum(node, members[at].quantity.node))
+    proof adding_a_member(start, members[..at + 1], before, so_far, network, node)
+  }
+
+  node
 }
 
 // One term for each meter that the balance mentions, in no particular order.
@@ -229,7 +280,7 @@ fn missing_readings(definitions: [Definition], has_table: Bool) -> List<Problem>
 fn build_all(definitions: [Definition], edit network: Network, edit found: List<Problem>) -> Known {
   claim (old found).is_prefix_of(found)
   claim every quantities.build failed mistake { found.has(mistake) }
-  claim result.size <= count_known(definitions, result)
+  claim result.size <= count_known(definitions, result) and are_in(result, network)
   claim if found.is_empty() {
     have_distinct_names(definitions) and is_sound_so_far(definitions, network, result)
   }

@@ -206,6 +206,13 @@ pub proof fn leaving_out_zeros(kept: [Fraction], places: [Size], parts: [Fractio
   sum_of_equals(total(parts), total(others), parts[places[last]], total(kept[..last]), kept[last])
 }
 
+pub proof fn trailing_zeros(parts: [Fraction], kept: [Fraction]) {
+  require kept.is_prefix_of(parts), every at in kept.size..parts.size { parts[at] == whole(0) }
+  claim total(parts) == total(kept)
+
+  if parts.size > kept.size { trailing_zeros(parts[..parts.size - 1], kept) }
+}
+
 proof fn total_of_zeros(parts: [Fraction]) {
   require every part in parts { part.top == 0 }
   claim total(parts).top == 0

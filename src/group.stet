@@ -11,8 +11,28 @@ pub fn split(listed: Str) -> List<Text> {
   listed.split(',').map(name => unicode.nfc(unicode.trim(name)))
 }
 
+// Whether each name is a balance's, none comes twice, and all those balances have one unit.
+spec fn is_group(names: [Text], balances: [Balance]) -> Bool {
+  are_right(names, balances) and every a in balances {
+    every b in balances {
+      if names.has(a.name) and names.has(b.name) { a.quantity.unit == b.quantity.unit }
+    }
+  }
+}
+
+spec fn are_right(names: [Text], balances: [Balance]) -> Bool {
+  names.all_distinct(name => name) and every name in names {
+    any balance in balances { balance.name == name }
+  }
+}
+
 // Returns the named balances in the file's order, so nothing later can depend on the names' order.
 pub fn members(names: [Text], balances: [Balance]) -> List<Balance> {
+  claim succeeds == is_group(names, balances)
+  claim if succeeds {
+    result == balances.filter(balance => names.has(balance.name))
+  }
+
   mistakes = wrong_names(names, balances)
   if not mistakes.is_empty() { fail Refusal.wrong_names(mistakes) }
 
@@ -27,11 +47,26 @@ pub fn members(names: [Text], balances: [Balance]) -> List<Balance> {
   chosen
 }
 
+pub proof fn order_is_ignored(names: [Text], reordered: [Text], balances: [Balance]) {
+  require is_permutation(names, reordered)
+  claim is_group(names, balances) == is_group(reordered, balances)
+  claim if members(names, balances) returns chosen and members(reordered, balances) returns other {
+    chosen == other
+  }
+
+  filter_same(balances, balance => names.has(balance.name), balance => reordered.has(balance.name))
+}
+
 // Returns a message for each name that's empty, repeated or not a balance's.
 fn wrong_names(names: [Text], balances: [Balance]) -> List<Text> {
+  claim result.is_empty() == are_right(names, balances)
+
   known = Set.of(balances.map(balance => balance.name))
   var seen = Set<Text>(), messages = Set<Text>()
-  for name in names {
+  for done, name in names {
+    invariant every other: Text { seen.has(other) == names[..done].has(other) }
+    invariant messages.is_empty() == are_right(names[..done], balances)
+
     if not known.has(name) {
       messages.add(
         if name.is_empty() { "a name is empty" } else { "there's no balance named `{name}`" }

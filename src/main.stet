@@ -88,12 +88,11 @@ fn print_report(model: checker.Model, series: Series?, should_explain: Bool) {
   })
 }
 
-fn print_refusal(refusal: group.Refusal, file_name: Str, source: Str) {
+fn describe(refusal: group.Refusal, file_name: Str, source: Str) -> List<Text> {
   match refusal {
-    :wrong_names(messages) => for message in messages {
-      io.print_error("waterbalance: --sum: {printf.replace_control_chars(message)}")
-    }
-    :mismatch(problem) => io.print_error(problem.describe(file_name, source))
+    :wrong_names(messages) =>
+      messages.map(message => "waterbalance: --sum: {printf.replace_control_chars(message)}")
+    :mismatch(problem) => [problem.describe(file_name, source)]
   }
 }
 
@@ -121,6 +120,11 @@ fn main() -> u8 {
     result == invalid_file and io.print_error.calls.size == problems.list.size
   }
 
+  // A sum that's refused is a wrong command line, and the table's cells aren't looked at.
+  claim every group.members failed _ {
+    result == wrong_command_line and print_report never called and periods.check never called
+  }
+
   claim every periods.check failed refusal {
     result == invalid_file
       and io.print_error.calls.size == refusal.in_formulas.list.size + refusal.in_table.list.size
@@ -140,7 +144,7 @@ fn main() -> u8 {
 
   if options.sum is some(listed) {
     members = group.members(group.split(listed), model.balances) catch refusal {
-      print_refusal(refusal, file_name, source)
+      for message in describe(refusal, file_name, source) { io.print_error(message) }
       return wrong_command_line
     }
 

@@ -62,6 +62,11 @@ pub spec fn Network.extends(self, earlier: Network) -> Bool {
   }
 }
 
+// Whether it extends `earlier`, and has no meter that `earlier` lacks.
+pub spec fn Network.only_adds_formulas(self, earlier: Network) -> Bool {
+  @extends(earlier) and every id in earlier.nodes.size..@nodes.size { @nodes[id] is not :meter(_) }
+}
+
 // The coefficient that `terms` gives a meter, which is 0 if they leave it out.
 pub spec fn listed_coefficient(terms: Map<NodeId, Term>, meter: NodeId) -> Fraction {
   if terms.get(meter) is some(term) { term.coefficient.exact() } else { whole(0) }

@@ -291,3 +291,26 @@ proof fn scaling_the_sums(
   fraction.product_with_multiple(square, scaled_variance, factor.squared(), variance)
   fraction.comparing_multiples(factor.squared(), value.squared(), square.times(variance))
 }
+
+// ## Later formulas change nothing about an earlier one
+
+pub proof fn adding_formulas(
+  earlier: Network,
+  later: Network,
+  measured: Measurements,
+  root: NodeId,
+) {
+  require later.only_adds_formulas(earlier), root < earlier.nodes.size
+  claim true_value(later, measured, root) == true_value(earlier, measured, root)
+  claim true_variance(later, measured, root) == true_variance(earlier, measured, root)
+
+  (ids, old_ids) = (range_list(0, later.nodes.size), range_list(0, earlier.nodes.size))
+  fraction.trailing_zeros(
+    ids.map(id => true_water(later, measured, root, id)),
+    old_ids.map(id => true_water(earlier, measured, root, id)),
+  )
+  fraction.trailing_zeros(
+    ids.map(id => true_square(later, measured, root, id)),
+    old_ids.map(id => true_square(earlier, measured, root, id)),
+  )
+}
