@@ -11,9 +11,24 @@ pub data Cell { value: Str?, span: Span }
 // `end` is the place just after the last cell.
 pub data Row { cells: List<Cell>, end: Span } where cells.size > 0
 
+spec fn is_on_one_line(row: Row) -> Bool {
+  every cell in row.cells {
+    if cell.value is some(value) { not value.has('\n') }
+  }
+}
+
+spec fn is_one_line(input: scan.Scanner) -> Bool {
+  not input.text.has('\n') and not input.rest.has('\n')
+}
+
 // `source` is from `line_breaks.normalize`. Blank lines are left out.
 // It's cut into lines before any quote is read, so no cell can swallow the rows below it.
 pub fn split(source: Str) -> List<Row> {
+  // Each line that isn't blank has a row of its own, which is read from that line alone.
+  spec lines = source.split('\n').list().filter(text => not unicode.trim(text).is_empty())
+  claim result.size == lines.size
+  claim every row in result { is_on_one_line(row) }
+
   var rows = List<Row>(), start = 0
   for at, text in source.split('\n') {
     if not unicode.trim(text).is_empty() { rows.push(read_row(text, start, at + 1)) }
@@ -25,8 +40,16 @@ pub fn split(source: Str) -> List<Row> {
 
 // `text` is one line, which begins `offset` bytes into the table.
 fn read_row(text: Str, offset: Size, line: Int) -> Row {
+  proved require not text.has('\n')
+  claim is_on_one_line(result)
+
   var input = scan.new(text), cells = List<Cell>(), column = 1
   loop {
+    invariant is_one_line(input)
+    invariant every cell in cells {
+      if cell.value is some(value) { not value.has('\n') }
+    }
+
     start = input.offset()
     value = read_cell(edit input)
     end = offset + input.offset()
@@ -42,6 +65,9 @@ fn read_row(text: Str, offset: Size, line: Int) -> Row {
 
 // Consumes a cell, up to the comma that follows it or the end of its line.
 fn read_cell(edit input: scan.Scanner) -> Str? {
+  proved require is_one_line(input)
+  claim is_one_line(input) and if result is some(value) { not value.has('\n') }
+
   start = copy input
   _ = input.eat_chars_while(c => c.is_space())
   if read_quoted(edit input) is some(quoted) {
@@ -56,6 +82,9 @@ fn read_cell(edit input: scan.Scanner) -> Str? {
 
 // Returns what's between the quotes, or none if either is lacking.
 fn read_quoted(edit input: scan.Scanner) -> Str? {
+  proved require is_one_line(input)
+  claim is_one_line(input) and if result is some(value) { not value.has('\n') }
+
   if not input.eat("\"") { return none }
   start = input.offset()
   loop {
