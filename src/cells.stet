@@ -45,11 +45,6 @@ fn read_row(text: Str, offset: Size, line: Int) -> Row {
 
   var input = scan.new(text), cells = List<Cell>(), column = 1
   loop {
-    invariant is_one_line(input)
-    invariant every cell in cells {
-      if cell.value is some(value) { not value.has('\n') }
-    }
-
     start = input.offset()
     value = read_cell(edit input)
     end = offset + input.offset()

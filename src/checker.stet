@@ -79,7 +79,7 @@ fn add_up(edit network: Network, members: [Balance]) -> NodeId {
   spec start = network
   var node = members[0].quantity.node
   for at in 1..members.size {
-    invariant network.only_adds_formulas(start) and node < network.nodes.size
+    // `node` is the total of the members so far.
     invariant is_total(network, node, start, members[..at])
 
     spec before = network

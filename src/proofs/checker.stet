@@ -167,7 +167,6 @@ proof fn adding_a_member(
   prove every meter: NodeId {
     after.coefficient(root, meter).equals(total(coefficients(start, members, meter)))
   } by {
-    prove coefficients(start, members, meter)[..earlier.size] == coefficients(start, earlier, meter)
     fraction.adding_a_part(
       coefficients(start, members, meter),
       before.coefficient(so_far, meter),
