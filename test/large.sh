@@ -22,6 +22,17 @@ awk 'BEGIN {
 "$PROGRAM" -t 2 chain.water > out
 expect_row 'all 100000.00 ± 5.00 10.00 m3 LOSS'
 
+# A sum of 18,000 districts in a row, whose names are about as many as one argument can hold.
+awk 'BEGIN {
+  n = 18000
+  for (i = 0; i <= n; i++) print "meter m" i " = " (n - i) " m3 +- " (i == 0 ? 3 : i == n ? 4 : 50) " m3"
+  for (i = 1; i <= n; i++) print "balance d" i " = m" (i - 1) " - m" i
+}' > row.water
+names=$(awk 'BEGIN { for (i = 18000; i > 1; i--) printf "d%d,", i; print "d1" }')
+"$PROGRAM" -t 2 --sum "$names" row.water > report
+tail -n 4 report > out
+expect_row '(sum) 18000.00 ± 5.00 10.00 m3 LOSS'
+
 # a - (a - (a - …)), with 200,000 parentheses.
 awk 'BEGIN {
   printf "meter a = 7 L +- 4 L\nbalance nested = "

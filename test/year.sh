@@ -33,10 +33,13 @@ awk 'BEGIN {
   print ""
 }' > days.csv
 
-timeout 60 "$PROGRAM" -t 1 -r days.csv town.water > out
+districts=$(awk 'BEGIN { for (d = 49; d > 0; d--) printf "d%d,", d; print "d0" }')
+timeout 60 "$PROGRAM" -t 1 -r days.csv --sum "$districts" town.water > out
 expect_line 'd49 2028-02-29 5.63 ± 20.95 20.95 m3 not significant'
 expect_line 'town 2028-12-31 281.25 ± 148.17 148.17 m3 LOSS'
 expect_line 'town total 102656.25 ± 54082.85 54082.85 m3 LOSS'
+expect_line '(sum) 2028-12-31 281.25 ± 148.17 148.17 m3 LOSS'
+expect_line '(sum) total 102656.25 ± 54082.85 54082.85 m3 LOSS'
 expect_line 'Flagged for a loss above 1 × its uncertainty: 365 of 18615 by period, 1 of 51 overall.'
 
 # The last meter was never read.
