@@ -84,4 +84,5 @@
 - `(sum)` is what a balance that added the named ones would be. So a meter that they share cancels,
   and a district counts twice if it's named beside a balance that already includes it.
 - Every wrong name in `--sum` is reported in one run. The units are compared once the names are right,
-  and the first balance in the file whose unit differs from those named above it is blamed.
+  and the first named balance in the file whose unit differs from those above it is blamed.
+- If `--sum` is given twice, only the last one counts, as with the other options.

@@ -209,6 +209,15 @@ Proved about a report:
   value exceeds the multiple times the uncertainty. Turning the sums into the row's three figures is
   only tested.
 
+Proved about `--sum`, once its names have been split apart:
+- The names are accepted exactly when each is a balance's, none comes twice, and those balances share
+  a unit. Otherwise there's no report, and the exit code is 2.
+- The order of the names changes neither that, nor the balances that are added, nor their order.
+- In the sum, each meter's net coefficient is the total of those that it has in the named balances.
+  The sum's rows end the table, and are worked out by the same rules as a balance's.
+- For the same readings, every balance has the same value, uncertainty and verdict with the sum as
+  without it. That the last line is the same is only tested.
+
 Proved about a table that's accepted, once it has been split into cells:
 - Every dated row is a period, apart from one that opens the registers. Its date is later than the
   last period's.
@@ -233,6 +242,8 @@ Proved about lines:
 - Outside parentheses, no statement that's read skips a line, so nothing after a blank or
   comment-only line joins the statement above. Finding the words and parentheses, and the line that
   each is on, is only tested. So is the error for what follows such a line.
+- A table has as many rows as it has lines that aren't blank, and no cell holds a line end. Turning
+  CR LF and CR into LF first is only tested.
 
 Proved about numbers:
 - A decimal is read exactly. A meter's typed reading and a `threshold` line's multiple are the numbers
@@ -253,11 +264,11 @@ Only tested:
   the start of a line is ignored, and that U+2028 and the other four are refused.
 - The size of each unit, and telling balances from other formulas, which the claims take from the
   code.
-- Splitting a table into rows and cells. That its rows' lengths, its quoting, two columns for one
+- Splitting a table's line into cells. That its rows' lengths, its quoting, two columns for one
   meter and a typed meter's column are refused, and that every bad cell gets its own error.
 - That a sound file or table is accepted as a whole, and that the command hands each step's result
   to the next.
-- The line, column and wording of each error.
+- The line, column and wording of each error, and that a refused `--sum` gets a message.
 - The printed figures, with their square roots and rounding, the report's layout, its last line, and
   `--explain`.
 
@@ -266,5 +277,7 @@ the whole language (src/drawn.tests). They plant ten kinds of fault in such file
 each error points (src/faults.tests). They put gaps and refused line breaks anywhere in them, and
 save them with every kind of line end (src/layout.tests). They move those files' readings to tables,
 plant gaps there, and compare each period with its readings typed in (src/tables.tests). They compare
-the search for cycles with a plain one, and run the built program on formulas that are nested 100,000
-deep, on sums with 20,000 divisors, and on a year of days for 2,000 meters.
+a drawn `--sum` with the exact model, and the rest of its report with the one without it
+(src/report.tests). They compare the search for cycles with a plain one, and run the built program on
+formulas that are nested 100,000 deep, on sums with 20,000 divisors, on a `--sum` of 18,000 balances,
+and on a year of days for 2,000 meters.
