@@ -194,31 +194,32 @@ wrong command line. So are balances in different units, until you convert one wi
 
 ## What's proved and what's tested
 
-Most proofs start from a file's statements as they were parsed, and end at the rows that are printed.
-They cover every input, but only the runs that finish: that it never crashes is only tested.
+The proofs cover every input, but they're about the program's steps, one at a time. Most start after
+your files and options have been read, and stop before the figures are rounded. It's only tested that the
+command acts on each option, hands each step's result to the next, and never crashes.
 
 Proved about a report:
 - Each name means what its definition says. Adding, subtracting, negating, multiplying, dividing and
   `as` give every meter the right coefficient, and the result the right unit, at any depth.
-  src/meaning.stet says what's right.
+  src/meaning.stet says what's right. The size of each unit, such as the litres in a gallon, is only
+  tested.
 - Before rounding, a balance's value is the sum of net coefficient × reading, and its squared
   uncertainty is the sum of (net coefficient × uncertainty)², with each meter once. A meter that
   cancels adds nothing to either.
 - Each balance has one row, in the file's order, with its name and its unit. With a table, it has
   one for each period, in order, and then its `total` or `mean`. A row says `LOSS` exactly when the
-  value exceeds the multiple times the uncertainty. Turning the sums into the row's three figures is
-  only tested.
+  value, before rounding, exceeds your multiple of its uncertainty.
 
 Proved about `--sum`, once its names have been split apart:
 - The names are accepted exactly when each is a balance's, none comes twice, and those balances share
   a unit. Otherwise there's no report, and the exit code is 2.
-- The order of the names changes neither that, nor the balances that are added, nor their order.
-- In the sum, each meter's net coefficient is the total of those that it has in the named balances.
+- The names' order doesn't change whether they're accepted, or which balances are added.
+- A meter's net coefficient in the sum is the total of its coefficients in the named balances.
   The sum's rows end the table, and are worked out by the same rules as a balance's.
 - For the same readings, every balance has the same value, uncertainty and verdict with the sum as
   without it. That the last line is the same is only tested.
 
-Proved about a table that's accepted, once it has been split into cells:
+Proved about a table that's accepted, once its lines have been split into cells:
 - Every dated row is a period, apart from one that opens the registers. Its date is later than the
   last period's.
 - In every period, each meter has its typed reading, or the number in its column, or a register's
@@ -232,42 +233,39 @@ Proved about a table that's accepted, once it has been split into cells:
 Proved about errors:
 - A file with a missing reading or a repeated name gets no report, even if no balance uses the
   faulty part. Without a table, that includes a `logged` or `register` meter.
-- Once every statement parses, each missing reading gets an error. A mistake that's found in a
-  formula's arithmetic or units gets one too, at the first operation that's wrong, and sound
-  arithmetic is never blamed.
+- If every statement can be read, each reading that's missing from the formula file gets its own
+  error. That each missing column or bad cell in a table gets its own is only tested.
+- Any mistake that's found in a formula's arithmetic or units gets an error, at the first wrong
+  operation. Sound arithmetic is never blamed.
 - A file or a table that's refused has at least one error, prints a message for each and no report,
   and exits with 1.
 
 Proved about lines:
-- Outside parentheses, no statement that's read skips a line, so nothing after a blank or
-  comment-only line joins the statement above. Finding the words and parentheses, and the line that
-  each is on, is only tested. So is the error for what follows such a line.
-- A table has as many rows as it has lines that aren't blank, and no cell holds a line end. Turning
-  CR LF and CR into LF first is only tested.
+- Outside parentheses, nothing after a blank or comment-only line joins the statement above.
+  Finding the words and parentheses, and the line that each is on, is only tested. So is the error
+  for what follows such a line.
+- A table has one row for each line that isn't blank, and no cell holds a line end.
 
 Proved about numbers:
-- A decimal is read exactly. A meter's typed reading and a `threshold` line's multiple are the numbers
-  that are written there.
+- A decimal's digits become exactly that number. That each typed reading, uncertainty, factor and
+  threshold is picked out whole, and reaches the calculation unchanged, is only tested.
 
 Checked on every call, with a crash if it's false:
-- That every definition was worked out, and just once. Given that check, it's proved that a file
+- That every definition was worked out, and just once. With that check, it's proved that a file
   with a circular definition, an unknown name or a formula with mismatched units gets no report,
   even if no balance uses the faulty part. Finding the cycle or the unknown name, to give an error,
   is only tested.
 - That the common divisor that shortens a fraction really divides it.
 
-Only tested:
-- Parsing: statements, names, precedence, units and the command line. That includes that a statement
-  with a mistake stops the report, that an uncertainty is in its reading's unit, and that each
-  uncertainty, factor and `--threshold` is used as it's written.
+Also only tested:
+- Reading the statements and the command line: names, units, the order of operations, and which
+  formulas are balances. That a statement that can't be read stops the report, and that an
+  uncertainty must be in its reading's unit.
 - That a file gets the same report or errors with each kind of line end, that a byte-order mark at
   the start of a line is ignored, and that U+2028 and the other four are refused.
-- The size of each unit, and telling balances from other formulas, which the claims take from the
-  code.
-- Splitting a table's line into cells. That its rows' lengths, its quoting, two columns for one
-  meter and a typed meter's column are refused, and that every bad cell gets its own error.
-- That a sound file or table is accepted as a whole, and that the command hands each step's result
-  to the next.
+- Splitting a table's line into cells. That a row of the wrong length, broken quoting, two columns
+  for one meter and a column for a typed meter are refused.
+- That a sound file or table is accepted.
 - The line, column and wording of each error, and that a refused `--sum` gets a message.
 - The printed figures, with their square roots and rounding, the report's layout, its last line, and
   `--explain`.
