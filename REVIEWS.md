@@ -44,3 +44,45 @@ These limits are already settled, and behave as README.md says:
 - A period's length plays no part. A typed daily use of 100 m3 against a week's inflow of 700 shows
   600.00, LOSS.
 - If a formula's first line is deleted and leaves no gap, the rest joins the formula above.
+
+## 2027-01-06, at 8377dbf: a second look, and no bug found
+
+### What I tried
+I looked where the review above didn't. Its six gaps are still open.
+- 40,000 drawn files, half with a table and most with small slips, against a parser of my own. The
+  program accepted just the 14,518 that mine did, with the same rows and the same `--explain` figures.
+  In the rest, each error's line, column and caret agreed with its text, even in long Chinese lines.
+  The one blemish is that an excerpt can begin with `…` when nothing was cut.
+- Input and output: each stream stalled for two minutes, or closed; tables from pipes; a table that's
+  replaced or rewritten during 1,000 runs; odd spellings of the options; a file name that isn't UTF-8.
+- Text: UTF-16, Windows-1252, invisible characters, other scripts' names and digits, dashes from a word
+  processor, and spreadsheet habits such as semicolons, `#N/A`, a row of units and a row of totals.
+- Size: `--explain` on each kind of slow file in README.md, 17-digit cells, 200 years of days, 50,000
+  ignored columns, and a year for 1,999 balances. The slowest took 11 seconds, but see 7 below.
+
+### For the owner to decide
+None of these breaks a written rule. The first six exit with 0 and give no warning. The files named
+are in examples/, where town.water's south is 60.00 and its north is 75.00, both not significant.
+
+1. **Two minus signs in a row add the meter.** If one line ends `link -` and the next begins
+   `- south_homes`, the south is 740.00, LOSS. Switching off a term between them, in parentheses as
+   README.md advises, can leave just that. So can `link -- south_homes`. Should `- -` be refused?
+2. **A `#` that touches a name drops the rest of the line.** With
+   `balance north = works - link#2 - north_use`, the north is 850.00, LOSS. It only gets through if
+   `link` is a name too. Should a comment need a space before it?
+3. **A meter that no balance uses isn't mentioned,** even by `--explain`. Leave the brewery out of the
+   north, and it's 290.00, LOSS. Is an unused meter worth a warning?
+4. **Scaling by hand keeps the old unit.** `(brewery / 1000) as m3` divides by 1,000 twice, so the north
+   is 289.79, LOSS. Likewise `24 * q` is still in `m3/h`. Should README.md say never to convert by hand?
+5. **Some cells that aren't readings pass as readings.** In place of the last `990` in days.csv, where
+   the south is 10.00, each of these gives a LOSS:
+   - `-9999`, as some loggers write for a gap, gives 10999.00.
+   - `1.005`, with a point for the thousands, gives 999.00.
+   - `1,005` gives 999.00 too, if a notes column follows and that row leaves off its empty note.
+6. **A register that's stuck, or declared as `logged`, is believed.** If `link` stays at 7980, the
+   north's last day is 1500.00, not 500.00. With `link = logged`, the south's total is 15000.00, LOSS.
+7. **Two more kinds of file take about 45 seconds.** README.md gives the causes, but not the times.
+   - A year for 2,000 meters in 50 districts takes 2 seconds. If each district also subtracts an
+     allowance of `0.002 * all`, where `all` adds up every meter, it takes 44.
+   - A chain of 1,000 balances that each scale the last by 0.97 and add a meter takes 48, though it's
+     within both of README.md's two-second limits for chains.
