@@ -751,3 +751,58 @@ test "the names are checked once the file is sound, and before the table's cells
     expect refused.stderr.starts_with("days.csv:2:12:")
   })
 }
+
+// ## An option that's given twice
+
+const north_and_south = """
+  threshold 2
+  meter works = 1000 m3 +- 30 m3
+  meter link = 950 m3 +- 40 m3
+  meter homes = 880 m3 +- 30 m3
+  balance north = works - link
+  balance south = link - homes
+  balance town = north + south
+
+  """
+
+fn given_twice(option: Str) -> CommandResult {
+  CommandResult { exit_code: 2, stderr: "waterbalance: {option} was given twice (see --help)\n" }
+}
+
+test "a second sum or table doesn't replace the first" with scenarios {
+  with_tool(() => {
+    expect run_command("-s north --sum south", input: north_and_south) == given_twice("--sum")
+
+    write_file("jan.csv", "date,inlet\n2027-01-31,500\n")
+    write_file("feb.csv", "date,inlet\n2027-02-28,95\n")
+    expect run_command("-r jan.csv -r feb.csv", input: with_allowance) == given_twice("--readings")
+  })
+}
+
+// The options come from the help, so one that's added later is tried too.
+test "no option takes two values, even the same, and no file is read first" with scenarios {
+  with_tool(() => {
+    var tried = List<Text>()
+    for line in run_command("--help").stdout.lines() {
+      [letter, long, value, ..] = line.words().list() else continue
+      if not long.starts_with("--") or value != value.upper_ascii() { continue }
+      short = letter.trim_suffix(",")
+      spellings: List<Text> = ["{short} 2", "{short}2", "{long} 2", "{long}=2"]
+      for first in spellings {
+        for second in spellings {
+          expect run_command("{first} no_such_file {second}") == given_twice(long)
+        }
+      }
+
+      tried.push(long)
+    }
+
+    expect tried == ["--readings", "--threshold", "--sum"]
+  })
+}
+
+test "--explain has no value to lose, so it may be repeated" with scenarios {
+  with_tool(() => {
+    expect run_command("town.water -e --explain") == run_command("town.water -e")
+  })
+}
