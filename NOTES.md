@@ -29,6 +29,7 @@
 12. Every other row has the same figures and verdict with `--sum` as without it, and the last line is
     the same.
 13. The order of the names in `--sum` never changes the report.
+14. No value that I give an option is silently dropped.
 
 ## Other rules that a user would notice
 - An uncertainty is taken as given, as one standard uncertainty. A percentage is of the reading's
@@ -85,4 +86,4 @@
   and a district counts twice if it's named beside a balance that already includes it.
 - Every wrong name in `--sum` is reported in one run. The units are compared once the names are right,
   and the first named balance in the file whose unit differs from those above it is blamed.
-- If `--sum` is given twice, only the last one counts, as with the other options.
+- `--explain` may be given twice, since it has no value to lose.

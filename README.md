@@ -38,6 +38,7 @@ The poor `link` meter hides the loss in each district, but it cancels out of `to
 - `--readings CSV` takes many periods' readings from [a table](#a-table-of-readings).
 - `--sum NAMES` adds a row for [a group of balances](#a-sum-of-balances).
 - With no file, or `-`, it reads standard input.
+- Giving `--threshold`, `--readings` or `--sum` twice is a wrong command line, and no file is read.
 
 If the file has any problem, no balance is shown, and each error points to its place:
 

@@ -130,7 +130,7 @@ fn main() -> u8 {
       and io.print_error.calls.size == refusal.in_formulas.list.size + refusal.in_table.list.size
   }
 
-  options = cli.read<Options>("waterbalance") catch e { return cli.report(e) }
+  options = cli.read<Options>("waterbalance", reject_repeats: true) catch e { return cli.report(e) }
   (source, table_source) = (read_source(options.file), read_table(options.readings)) catch e {
     return io.report(unreadable_file, "waterbalance: {e}")
   }
