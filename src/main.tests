@@ -754,11 +754,15 @@ test "the names are checked once the file is sound, and before the table's cells
 
 // ## An option that's given twice
 
-const north_and_south = """
+const three_meters = """
   threshold 2
   meter works = 1000 m3 +- 30 m3
   meter link = 950 m3 +- 40 m3
   meter homes = 880 m3 +- 30 m3
+
+  """
+
+const north_and_south = three_meters + """
   balance north = works - link
   balance south = link - homes
   balance town = north + south
@@ -804,5 +808,36 @@ test "no option takes two values, even the same, and no file is read first" with
 test "--explain has no value to lose, so it may be repeated" with scenarios {
   with_tool(() => {
     expect run_command("town.water -e --explain") == run_command("town.water -e")
+  })
+}
+
+// ## Slips in a formula's text
+
+test "switching off a term between two minus signs doesn't add the next one" with scenarios {
+  stderr = """
+    <stdin>:7:3: error: `-` can't follow `-`; delete one of the signs, or use parentheses, as in `a - (-b)`
+      7 |   - homes)
+        |   ^
+
+    """
+  with_tool(() => {
+    expect run_command("", input: "{three_meters}balance south = (link -\n  # works\n  - homes)\n")
+      == CommandResult { exit_code: 1, stderr }
+  })
+}
+
+test "other signs in a row are accepted, and so is anything in a comment" with scenarios {
+  balances = "# - - link#2\nbalance north = works + -link\t# not link#2\n"
+    + "balance south = (link - (-homes) * -1\n#- - works\n  )\n"
+  stdout = """
+    balance  value  uncertainty  threshold  unit  verdict
+    north    50.00      ± 50.00     100.00  m3    not significant
+    south    70.00      ± 50.00     100.00  m3    not significant
+
+    Flagged for a loss above 2 × its uncertainty: 0 of 2 balances.
+
+    """
+  with_tool(() => {
+    expect run_command("", input: three_meters + balances) == CommandResult { stdout }
   })
 }
