@@ -46,3 +46,35 @@ test "mistakes are pointed out" {
     == (5, "expected a name, a number or `(`, but found the keyword `meter`")
   expect refusal("a as m3/week") is (6, message) and message.starts_with("`m3/week` isn't a unit")
 }
+
+// Every way to put up to four signs and opening parentheses in a row.
+fn runs_of_signs() -> List<Text> {
+  var runs: List<Text> = [""]
+  for _ in 0..4 {
+    runs = [Text("")] + runs.flat_map(run => [run + "+", run + "-", run + "("])
+  }
+
+  runs
+}
+
+test "a run of signs is refused at the first that follows a minus, however it's laid out" {
+  start = each("", "a+", "a-", "a*", "a/", "(a)-")
+  gap = each("", " ", "\t", "\n", " # - c\n", "\n# c +\n\n  ")
+  for run in runs_of_signs() {
+    var text = "", previous = ' ', blamed: Int? = none
+    for symbol in "{start}{run}".chars {
+      text.add(if gap.is_empty() and (previous, symbol) == ('+', '-') { " " } else { gap })
+      if blamed is none and previous == '-' and symbol is '-' | '+' { blamed = text.size }
+      text.push_char(symbol)
+      previous = symbol
+    }
+
+    steps = postfix("{text}b{")".repeat(run.count("("))}") catch problem {
+      expect problem.span.start - "formula ".size == blamed
+      continue
+    }
+
+    expect blamed is none
+    expect steps.count("negate") == run.count("-")
+  }
+}

@@ -13,6 +13,7 @@ pub table Fault    | message: Str {
   repeated_name    | "is already defined"
   nonlinear        | "by a plain number"
   zero_divisor     | "division by zero"
+  second_sign      | "can't follow `-`"
 }
 
 pub data FaultyFile { source: Text, line: Int, column: Int }
@@ -73,6 +74,10 @@ fn plant(edit rng: Rng, edit file: File, fault: Fault) {
     }
     :nonlinear => rewrite(edit file, mention, "{name} {mark}{pick(edit rng, ["*", "/"])} {name}")
     :zero_divisor => rewrite(edit file, mention, "{name} {mark}/ ( 0.3 - 3 * 0.1 )")
+    :second_sign => {
+      before = pick(edit rng, ["", name, "{name} +", "2 *"])
+      rewrite(edit file, mention, "{before} - {mark}{sign} {name}")
+    }
   }
 }
 
