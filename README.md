@@ -73,6 +73,10 @@ parentheses:
       # - homes
       - link)
 
+A `-` can't be followed by another `-` or a `+`, even on a later line, since that's what a
+switched-off term can leave behind. `a + -b`, `a - (-b)` and `a * -1` are fine. Keep each sign on its
+term's line, as above, so that they're switched off together.
+
 If you comment out only a formula's first line, the rest is an error. **But if you delete that line
 outright and leave no gap, the rest joins the formula above, with no warning.** A blank line between
 formulas guards against that.
@@ -272,7 +276,7 @@ Also only tested:
   `--explain`.
 
 The tests compare every figure and verdict with an exact, independent model, on drawn files that use
-the whole language (src/drawn.tests). They plant ten kinds of fault in such files, and check where
+the whole language (src/drawn.tests). They plant eleven kinds of fault in such files, and check where
 each error points (src/faults.tests). They put gaps and refused line breaks anywhere in them, and
 save them with every kind of line end (src/layout.tests). They move those files' readings to tables,
 plant gaps there, and compare each period with its readings typed in (src/tables.tests). They compare

@@ -19,6 +19,8 @@ pub spec fn Cursor.rest(self) -> [Token] { @tokens[min(@at, @tokens.size)..] }
 
 pub fn Cursor.peek(self) -> Token? { @tokens.get(@at) }
 
+pub fn Cursor.last_kind(self) -> Kind { @tokens[@at - 1].kind }
+
 pub fn Cursor.last_span(self) -> Span { @tokens[@at - 1].span }
 
 // The next token's span, or the place just after the statement if it has ended.

@@ -101,8 +101,17 @@ fn Phrase.at(self, rank: Rank) -> Text {
   if Int(@rank) < Int(rank) { "( {@text} )" } else { @text }
 }
 
+// No sign may come straight after a minus.
+pub fn signed(sign: Str, text: Str) -> Text {
+  if sign == "-" and text.chars.first() is some('-' | '+') {
+    "- ( {text} )"
+  } else {
+    "{sign} {text}"
+  }
+}
+
 fn sum(left: Phrase, sign: Str, right: Phrase) -> Phrase {
-  Phrase { text: "{left.text} {sign} {right.at(:product)}", rank: :sum }
+  Phrase { text: "{left.text} {signed(sign, right.at(:product))}", rank: :sum }
 }
 
 fn product(left: Phrase, sign: Str, right: Phrase) -> Phrase {
@@ -129,7 +138,7 @@ fn draw_factor(edit rng: Rng, depth: Int) -> (Phrase, Number) {
     1 => (sum(left, "-", right), a.minus(b))
     2 => (product(left, "*", right), a.times(b))
     3 if b.sign() != 0 => (product(left, "/", right), a.over(b))
-    else => (operand("- {left.at(:operand)}"), a.negated())
+    else => (operand(signed("-", left.at(:operand))), a.negated())
   }
 }
 
@@ -159,7 +168,7 @@ fn draw_water(edit rng: Rng, usable: [Definition], depth: Int) -> (Phrase, Water
     1 => (product(phrase, "*", scaling), water.times(factor))
     2 if factor.sign() != 0 =>
       (product(phrase, "/", scaling), water.times(number("1").over(factor)))
-    3 => (operand("- {phrase.at(:operand)}"), water.times(number("-1")))
+    3 => (operand(signed("-", phrase.at(:operand))), water.times(number("-1")))
     4 => (operand("+ {phrase.at(:operand)}"), water)
     else => converted(phrase, water, draw_unit(edit rng, is_flow(water.unit)))
   }

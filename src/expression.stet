@@ -47,6 +47,7 @@ table binary_operator(kind: Kind) -> (Operator, Int)? {
 // Reads a name or a number, after any signs and opening parentheses.
 fn Yard.read_operand(edit self, edit input: Cursor) {
   loop {
+    refuse_sign_after_minus(input)
     if input.eat(:open) {
       @waiting.push(:parenthesis(input.last_span()))
     } else if input.eat(:minus) {
@@ -64,6 +65,18 @@ fn Yard.read_operand(edit self, edit input: Cursor) {
   }
 
   @steps.push(Step { action, span: input.last_span() })
+}
+
+// Such a pair is what's left when the term between two signs is switched off, and the first sign
+// would then flip the next term.
+fn refuse_sign_after_minus(input: Cursor) {
+  if input.last_kind() == :minus and input.peek() is some(sign) and sign.kind is :minus | :plus {
+    fail Problem {
+      span: sign.span,
+      message: "`{sign.text}` can't follow `-`; delete one of the signs, or use parentheses, as in "
+        + "`a - ({sign.text}b)`",
+    }
+  }
 }
 
 // Reads any conversions and closing parentheses.

@@ -23,7 +23,8 @@ test "products bind tighter than sums, and both go from left to right" {
   expect postfix("a - b - c") == "a b - c -"
   expect postfix("a - (b - c)") == "a b c - -"
   expect postfix("a + 2 * b / 3") == "a 2 b * 3 / +"
-  expect postfix("+a - -b * 2") == "a b negate 2 * -"
+  expect postfix("+a + -b * 2") == "a b negate 2 * +"
+  expect postfix("+a - (-b) * 2") == "a b negate 2 * -"
 }
 
 test "a conversion applies to the product before it" {

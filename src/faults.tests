@@ -1,6 +1,6 @@
 // Plants one fault in a drawn file, and says where the error has to point.
 import random { Rng }
-import ./drawn { Definition, File, draw_unit, is_flow, pick }
+import ./drawn { Definition, File, draw_unit, is_flow, pick, signed }
 
 pub table Fault    | message: Str {
   missing_reading  | "missing reading for the meter"
@@ -54,7 +54,7 @@ fn plant(edit rng: Rng, edit file: File, fault: Fault) {
       })
 
       other = pick(edit rng, ["stray", "0 * stray", "- stray / 2", "( stray - stray )"])
-      rewrite(edit file, mention, "{name} {mark}{sign} {other}")
+      rewrite(edit file, mention, "{name} {mark}{signed(sign, other)}")
     }
     :plain_number => {
       sums = ["{name} {mark}{sign} 5", "0 {mark}{sign} {name}"]

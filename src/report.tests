@@ -54,7 +54,7 @@ fn District.lines(self) -> List<Text> {
       }
 
       sign = if addend.is_subtracted { "-" } else { "+" }
-      line.add(" {sign} {addend.scaling.before}{operand}{addend.scaling.after}")
+      line.add(" {drawn.signed(sign, "{addend.scaling.before}{operand}{addend.scaling.after}")}")
     }
 
     lines.push(line)
