@@ -841,3 +841,16 @@ test "other signs in a row are accepted, and so is anything in a comment" with s
     expect run_command("", input: three_meters + balances) == CommandResult { stdout }
   })
 }
+
+test "a `#` in a name doesn't drop the rest of the line" with scenarios {
+  stderr = """
+    <stdin>:5:28: error: `#` can't be part of a name; to begin a comment, put an ordinary space before it
+      5 | balance town = works - link#2 - homes
+        |                            ^
+
+    """
+  with_tool(() => {
+    expect run_command("", input: "{three_meters}balance town = works - link#2 - homes\n")
+      == CommandResult { exit_code: 1, stderr }
+  })
+}
