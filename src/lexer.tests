@@ -37,3 +37,27 @@ test "each token's span agrees with its place in the text" (source: Text) {
       == scan.Position { line: token.span.line, column: token.span.column }
   }
 }
+
+const pieces: List<Text> = [
+  "#",
+  "#",
+  " ",
+  "\t",
+  "\n",
+  "\u{a0}",
+  "\u{feff}",
+  "a",
+  "2",
+  "-",
+  ")",
+  "?",
+]
+
+fn without_spaces(text: Str) -> List<Char> { text.char_list().filter(c => not c.is_space()) }
+
+test "nothing is left out but spaces, and comments that stand apart" (choices: List<u8>) {
+  source = choices.map(choice => pieces[Int(choice) % pieces.size]).join("")
+  uncommented = source.split('\n').map(line => Text(" {line}".replace("\t", " ").cut_text(" #").0))
+  expect without_spaces(tokenize(source).map(token => token.text).join(""))
+    == without_spaces(uncommented.join(""))
+}

@@ -854,3 +854,28 @@ test "a `#` in a name doesn't drop the rest of the line" with scenarios {
       == CommandResult { exit_code: 1, stderr }
   })
 }
+
+test "a `#` anywhere in a drawn file is a comment that stands apart, or an error at its place" (
+  seed: u64,
+) with scenarios {
+  with_tool(() => {
+    var rng = random.new(seed)
+    statements = File.draw(edit rng).statements(edit rng)
+    source = GappedFile.draw(edit rng, statements, is_careless: false).source
+    for _ in 0..8 {
+      (head, tail) = layout.cut_anywhere(edit rng, source)
+      outcome = run_command("-e", input: "{head}#{tail}")
+      errors =
+        outcome.stderr.lines().filter(line => line.ends_with("put an ordinary space before it"))
+      line = head[(head.find_last('\n') else -1) + 1..]
+      if line.is_empty() or line.has('#') or line.ends_with(" ") or line.ends_with("\t") {
+        deleted = run_command("-e", input: "{head}{tail[tail.find_or_end('\n')..]}")
+        expect (outcome.exit_code, outcome.stdout) == (deleted.exit_code, deleted.stdout)
+        expect errors.is_empty()
+      } else {
+        expect (outcome.exit_code, outcome.stdout) == (1, "")
+        expect errors is [error] and error.starts_with(layout.error_after(head))
+      }
+    }
+  })
+}
