@@ -60,6 +60,8 @@
   at once, with the error for the line that was cut off.
 - Every refused line break, such as U+2028, gets its own error. The rest of a statement that shares
   a line with one is checked once it's gone.
+- Every misplaced `#` gets its own error, besides any mistake earlier in its statement. The space
+  before a comment has to be an ordinary one, so a no-break space won't do.
 - Any number of byte-order marks may begin a line, and they take no column. Later in a line, one is
   an error unless it's in a comment.
 - A keyword at the start of a line begins a new statement, even if a parenthesis is open.

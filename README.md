@@ -61,8 +61,9 @@ for a wrong command line or an unreadable file, and 3 if the report couldn't be 
 | `balance NAME = …` | A formula that's reported. Write what enters minus what leaves or is used, so that a loss is positive. |
 | `threshold 2` | Flag a loss that's more than this many times its uncertainty. There's no default. |
 
-Statements can come in any order. `#` begins a comment. A name has letters, digits and `_`, and its
-case matters.
+Statements can come in any order. A name has letters, digits and `_`, and its case matters. `#` begins
+a comment at the start of a line, or after a space or a tab. Any other `#` outside a comment, as in
+`link#2`, is an error.
 
 Each statement begins on a new line, and may run over consecutive lines, each of which may end in a
 comment. A line that's blank, or holds only a comment, ends the statement unless a parenthesis is

@@ -263,7 +263,7 @@ pub fn File.write(self, edit rng: Rng) -> Text {
   var text = ""
   for statement in @statements(edit rng) {
     for word in statement.words() {
-      gap = if rng.chance(0.9) { " " } else { pick(edit rng, ["\t", "\n  ", "# ± 5 - inlet\n"]) }
+      gap = if rng.chance(0.9) { " " } else { pick(edit rng, ["\t", "\n  ", " # ± 5 - inlet\n"]) }
       text.add("{if rng.chance(0.5) { unicode.nfd(word) } else { word }}{gap}")
     }
 

@@ -1,6 +1,7 @@
 // Splits a file into tokens. It never fails: the parser complains about whatever doesn't belong.
 import scan
 import unicode
+import ./line_breaks
 import ./problems { Span }
 
 pub type Keyword = meter | formula | balance | threshold
@@ -20,6 +21,7 @@ pub type Kind =
   | equals
   | percent
   | question
+  | stray_hash  // a `#` that can't begin a comment
   | unknown
 
 pub data Token { kind: Kind, text: Str, span: Span }
@@ -53,6 +55,7 @@ fn read_token(edit input: scan.Scanner) -> Kind? {
   first = try input.next()
   if first.is_space() { return none }
   if first == '#' {
+    if not can_precede_comment(input.text[..input.offset() - 1]) { return :stray_hash }
     _ = input.eat_until('\n')
     return none
   }
@@ -66,6 +69,12 @@ fn read_token(edit input: scan.Scanner) -> Kind? {
   word = "{first}{input.eat_chars_while(continues_word)}"
   if Keyword.from_name(word) is some(keyword) { return :keyword(keyword) }
   if word == "as" { :conversion } else { :word }
+}
+
+// An unclear line break has its own error, and some editors show what follows it as a new line.
+fn can_precede_comment(text: Str) -> Bool {
+  last = text.last_bytes(4).chars.last() else return true  // No character has more bytes.
+  last is '\n' | ' ' | '\t' or line_breaks.unclear_breaks.has(last)
 }
 
 pub fn begins_word(c: Char) -> Bool { unicode.is_letter(c) or c == '_' }

@@ -3,7 +3,7 @@ import unicode
 import ./problems { Problem, Span }
 
 pub const byte_order_mark = "\u{feff}"
-const unclear_breaks: [Char; 5] = ['\u{b}', '\u{c}', '\u{85}', '\u{2028}', '\u{2029}']
+pub const unclear_breaks: [Char; 5] = ['\u{b}', '\u{c}', '\u{85}', '\u{2028}', '\u{2029}']
 
 // Makes each CR LF or bare CR an LF, and drops the byte-order marks that begin a line. The rest of
 // the program only sees the result, so nothing there can depend on how the file was saved.

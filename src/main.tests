@@ -879,3 +879,10 @@ test "a `#` anywhere in a drawn file is a comment that stands apart, or an error
     }
   })
 }
+
+test "a comment may follow the byte-order mark that begins its line" with scenarios {
+  with_tool(() => {
+    expect run_command("", input: "\u{feff}# Monday\n{north_and_south}\u{feff}# The end")
+      == CommandResult { stdout: run_command("", input: north_and_south).stdout }
+  })
+}

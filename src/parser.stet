@@ -16,11 +16,12 @@ const new_statement = "a new statement on a line of its own"
 const keyword_rule = "a statement begins with `meter`, `formula`, `balance` or `threshold`"
 const gap_rule = "a formula can run past a blank or comment-only line only inside parentheses"
 
-// Fails with every unclear line break, and the first problem in each statement that has one.
+// Fails with every unclear line break and stray `#`, and the first problem in each statement that
+// has one.
 pub fn parse(source: Str) -> Script {
   tokens = lexer.tokenize(source)
   unclear = line_breaks.unclear(source)
-  var script = Script {}, found = copy unclear, start = 0
+  var script = Script {}, found = unclear + stray_hashes(tokens), start = 0
   while start < tokens.size {
     statement = first_statement(tokens[start..])
     is_first = start == 0
@@ -39,8 +40,18 @@ pub fn parse(source: Str) -> Script {
     }
   }
 
+  // A statement that gets as far as a stray `#` fails there, which would say the same thing twice.
+  found.sort_by(problem => problem.span.start)
+  found.dedup_by(problem => problem.span.start)
   if not found.is_empty() { fail Problems(found) }
   script
+}
+
+fn stray_hashes(tokens: [Token]) -> List<Problem> {
+  message = "`#` can't be part of a name; to begin a comment, put an ordinary space before it"
+  tokens
+    .filter(token => token.kind == :stray_hash)
+    .map(token => Problem { span: token.span, message })
 }
 
 // The problems are in the file's order.

@@ -106,6 +106,19 @@ test "an unclear line break is reported even if it makes a keyword out of a name
     and error.starts_with("2:7: U+000C")
 }
 
+test "each stray `#` gets one error, wherever its statement stops being read" {
+  source = "balance a = b#1 - c#2 # d#3\nmeter e = ?# unread\nbalance f g#\n\n\u{a0}# note\nmeter#"
+  expect refusals(source).map(error => Text(error.cut_text(" can't").0)) == [
+    "1:14: `#`",
+    "1:20: `#`",
+    "2:12: `#`",
+    "3:11: expected `=`, but found `g`",
+    "3:12: `#`",
+    "5:2: `#`",
+    "6:6: `#`",
+  ]
+}
+
 expect parse("# Nothing here.\n") == Script {}
 
 test "each bad statement is reported" {
