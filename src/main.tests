@@ -886,3 +886,65 @@ test "a comment may follow the byte-order mark that begins its line" with scenar
       == CommandResult { stdout: run_command("", input: north_and_south).stdout }
   })
 }
+
+// ## Warnings
+
+test "a forgotten meter gets a warning, even if a formula that's forgotten too uses it"
+    with scenarios {
+  input = three_meters
+    + "meter brewery = 215 m3 +- 1%\nformula trade = brewery\n"
+    + "balance town = (works - link) + (link - homes)\n"
+  stdout = """
+    balance   value  uncertainty  threshold  unit  verdict
+    town     120.00      ± 42.43      84.85  m3    LOSS
+
+    Flagged for a loss above 2 × its uncertainty: 1 of 1 balance.
+
+    """
+  stderr = """
+    <stdin>:5:7: warning: no balance uses the meter `brewery`
+      5 | meter brewery = 215 m3 +- 1%
+        |       ^^^^^^^
+
+    """
+  with_tool(() => {
+    expect run_command("", input: input) == CommandResult { stdout, stderr }
+  })
+}
+
+const with_bypass = with_allowance + "meter bypass = register m3 +- 2%\n"
+
+test "a forgotten register gets a warning, and still opens the table" with scenarios {
+  table = "date,inlet,bypass\n2027-01-01,500,7000\n2027-01-02,95,7010\n"
+  stdout = """
+    balance  period      value  uncertainty  threshold  unit  verdict
+    north    2027-01-02   5.00       ± 5.00      10.00  m3    not significant
+    north    total        5.00       ± 5.00      10.00  m3    not significant
+
+    Flagged for a loss above 2 × its uncertainty: 0 of 1 by period, 0 of 1 overall.
+
+    """
+  stderr = """
+    <stdin>:5:7: warning: no balance uses the meter `bypass`
+      5 | meter bypass = register m3 +- 2%
+        |       ^^^^^^
+
+    """
+  with_tool(() => {
+    expect run_with_table(with_bypass, table) == CommandResult { stdout, stderr }
+  })
+}
+
+test "there's no warning without a report" with scenarios {
+  (formulas, last_cell, sum, exit_code) = each(
+    (with_bypass + "balance b = c", "7010", "", 1),
+    (with_bypass, "?", "", 1),
+    (with_bypass, "7010", "-s nowhere", 2),
+  )
+  with_tool(() => {
+    table = "date,inlet,bypass\n2027-01-01,500,7000\n2027-01-02,95,{last_cell}\n"
+    outcome = run_with_table(formulas, table, "-r days.csv {sum}")
+    expect (outcome.exit_code, outcome.stdout) == (exit_code, "")
+    expect not outcome.stderr.contains("warning")
+  })
+}
