@@ -236,6 +236,16 @@ pub fn File.balances(self) -> List<Definition> {
   @definitions.filter(each => each.keyword == :balance)
 }
 
+// Whether `user` is `name`, or uses it directly or through other definitions.
+pub fn File.includes(self, user: Definition, name: Str) -> Bool {
+  if user.name == name { return true }
+  if user.keyword == :meter { return false }
+
+  // The `L` in `as L` is a unit, even if it's a meter's name too.
+  words = user.body.replace(" as ", " as:").words().map(word => Text(word))
+  @definitions.any(used => words.has(used.name) and @includes(used, name))
+}
+
 // Draws some balances that share a unit, and returns their names, in any order, and their sum.
 pub fn File.draw_group(self, edit rng: Rng) -> (List<Text>, Definition) {
   first = pick(edit rng, @balances())

@@ -948,3 +948,51 @@ test "there's no warning without a report" with scenarios {
     expect not outcome.stderr.contains("warning")
   })
 }
+
+// The first line of each warning for `statements`, which are `file`'s, with one on each line.
+fn warnings_due(file: File, statements: [Text]) -> List<Text> {
+  var due = List<Text>()
+  for at, statement in statements {
+    [keyword, name, ..] = statement.words().list() else panic("a bad statement")
+    if keyword == "meter" and not file.balances().any(balance => file.includes(balance, name)) {
+      due.push("<stdin>:{at + 1}:7: warning: no balance uses the meter `{name}`")
+    }
+  }
+
+  due
+}
+
+fn headings(stderr: Str) -> List<Text> { stderr.lines().chunks(3).map(lines => Text(lines[0])) }
+
+test "a drawn file gets just the warnings that are due, in order, and its usual report" (seed: u64)
+    with scenarios {
+  with_tool(() => {
+    var rng = random.new(seed)
+    table = Table.draw(edit rng)
+    write_file("days.csv", table.write(edit rng))
+    for has_table in [false, true] {
+      file = if has_table { table.formulas() } else { table.file }
+      statements = file.statements(edit rng)
+      outcome =
+        run_command(if has_table { "-r days.csv" } else { "" }, input: statements.join("\n"))
+      expect headings(outcome.stderr) == warnings_due(file, statements)
+
+      model = checker.check(statements.join("\n"), has_table: has_table)
+      usual = if has_table {
+        report.summary_by_period(
+          model,
+          Series(periods.check(table.write(edit rng), model.network.nodes)),
+        )
+      } else {
+        report.summary(model)
+      }
+
+      expect (outcome.exit_code, outcome.stdout) == (0, usual)
+    }
+  })
+}
+
+test "a meter is used even if it cancels, or is multiplied by 0" with scenarios {
+  input = "{three_meters}formula f = 0 * homes\nbalance b = works + link - link + f"
+  with_tool(() => { expect run_command("", input: input).stderr == "" })
+}
