@@ -30,6 +30,9 @@
     the same.
 13. The order of the names in `--sum` never changes the report.
 14. No value that I give an option is silently dropped.
+15. I never get a report without a warning for each meter that no balance uses, and a meter that's
+    used never gets one.
+16. A warning never changes the report or the exit code.
 
 ## Other rules that a user would notice
 - An uncertainty is taken as given, as one standard uncertainty. A percentage is of the reading's
@@ -65,6 +68,7 @@
 - Any number of byte-order marks may begin a line, and they take no column. Later in a line, one is
   an error unless it's in a comment.
 - A keyword at the start of a line begins a new statement, even if a parenthesis is open.
+- Warnings are printed just before the report, so they still appear if it then can't be written.
 - Balances are reported in the file's order.
 - No count in the report's last line has a thousands separator.
 - A meter's column is needed, and checked, even if no balance uses the meter. An unused register

@@ -47,6 +47,11 @@ If the file has any problem, no balance is shown, and each error points to its p
       1 | meter inlet = ? m3 +- 1%
         |               ^
 
+A forgotten meter looks like a leak, so each meter that no balance uses, directly or through formulas,
+gets a warning. One that cancels, or is multiplied by 0, counts as used. A warning looks like an
+error, with `warning:` in place of `error:`, but changes neither the report nor the exit code. Warnings
+go to standard error in the file's order, and only when there's a report.
+
 The exit code is 0 for a report (with or without losses), 1 for problems in the file or the table, 2
 for a wrong command line or an unreadable file, and 3 if the report couldn't be written.
 

@@ -20,6 +20,7 @@ pub data Balance { name: Text, span: Span, quantity: Quantity }
 
 // Only `check` makes one, so a file that has a problem can't be reported on.
 pub type Model {
+  pub readonly definitions: List<Definition>,
   pub readonly network: Network,
   known: ProofOnly<Known>,
   pub readonly typed: Measurements,
@@ -183,7 +184,7 @@ pub fn check(source: Str, take chosen_multiple: Ratio? = none, has_table: Bool =
 
   // The balances are the file's, in its order, and the multiple is the one that was chosen.
   claim if succeeds and parser.parse(source) returns script {
-    written = script.definitions.filter(is_balance)
+    written = script.definitions.filter(Definition.is_balance)
     result.balances.size == written.size and every at, balance in result.balances {
       balance.name == written[at].name and result.known.get(balance.name) == balance.quantity
     }
@@ -211,7 +212,7 @@ pub fn check(source: Str, take chosen_multiple: Ratio? = none, has_table: Bool =
   known = build_all(script.definitions, edit network, edit found)
   declared = declared_multiple(script, edit found)
   multiple = chosen_multiple else declared
-  balances = script.definitions.filter(is_balance)
+  balances = script.definitions.filter(Definition.is_balance)
   if balances.is_empty() {
     message = "there's nothing to report; add a line such as `balance north = inlet - homes`"
     found.push(Problem { span: start_of_file, message })
@@ -230,6 +231,7 @@ pub fn check(source: Str, take chosen_multiple: Ratio? = none, has_table: Bool =
   proof all_built(script, network, known)
   typed = measure_typed(network.nodes)
   Model {
+    definitions: script.definitions,
     network,
     known: proof_only(known),
     typed,
@@ -240,10 +242,6 @@ pub fn check(source: Str, take chosen_multiple: Ratio? = none, has_table: Bool =
     }),
     multiple: multiple else panic("a missing threshold is a problem"),
   }
-}
-
-fn is_balance(definition: Definition) -> Bool {
-  definition.body is :formula(formula) and formula.is_balance
 }
 
 // Where a definition's reading is missing, if it is.

@@ -11,6 +11,7 @@ import ./periods
 import ./ratio { Ratio }
 import ./report
 import ./series { Series }
+import ./usage
 
 // Computes water balances from uncertain meter readings, and flags significant losses.
 data Options {
@@ -159,6 +160,12 @@ fn main() -> u8 {
       for message in messages { io.print_error(message) }
       return invalid_file
     }
+  }
+
+  // The warnings come first, since a reader that leaves partway through the report ends the
+  // program.
+  for warning in usage.unused_meters(model.definitions) {
+    io.print_error(warning.describe(file_name, source, :warning))
   }
 
   print_report(model, series, options.explain) catch e {

@@ -19,6 +19,14 @@ fn first_row(arguments: Str, input: Str) -> Text {
   outcome.stdout.lines()[1].words().list().join(" ")
 }
 
+// The first line of each error or warning.
+fn headings(stderr: Str) -> List<Text> { stderr.lines().chunks(3).map(lines => Text(lines[0])) }
+
+// The same, without their places.
+fn messages(stderr: Str) -> List<Text> {
+  headings(stderr).map(heading => heading.words().list()[1..].join(" "))
+}
+
 test "a loss that neither district shows is found once their shared meter cancels" with scenarios {
   report = """
     balance   value  uncertainty  threshold  unit  verdict
@@ -151,13 +159,21 @@ const four_lines = """
 
   """
 
-const north_loses = """
-  balance   value  uncertainty  threshold  unit  verdict
-  north    100.00      ± 20.00      40.00  m3    LOSS
+const north_loses = CommandResult {
+  stdout: """
+    balance   value  uncertainty  threshold  unit  verdict
+    north    100.00      ± 20.00      40.00  m3    LOSS
 
-  Flagged for a loss above 2 × its uncertainty: 1 of 1 balance.
+    Flagged for a loss above 2 × its uncertainty: 1 of 1 balance.
 
-  """
+    """,
+  stderr: """
+    <stdin>:4:7: warning: no balance uses the meter `homes`
+      4 | meter homes = 90 m3 +- 15 m3
+        |       ^^^^^
+
+    """,
+}
 
 test "a term after a blank or comment-only line doesn't join the formula above" with scenarios {
   gap = each("# balance south = link", "# balance south = (link", "#", "  ", "")
@@ -185,8 +201,7 @@ test "a formula runs over consecutive lines, and past a gap inside parentheses" 
 
     """
   with_tool(() => {
-    expect run_command("", input: four_lines + switched_off)
-      == CommandResult { stdout: north_loses }
+    expect run_command("", input: four_lines + switched_off) == north_loses
     expect run_command("", input: four_lines + consecutive)
       == CommandResult { stdout: north_is_sound }
   })
@@ -203,7 +218,8 @@ test "a gap anywhere in a drawn file changes nothing, or else what follows it is
       file = GappedFile.draw(edit rng, statements, is_careless)
       outcome = run_command("-e", input: file.source)
       if file.strays.is_empty() {
-        expect outcome == CommandResult { stdout: plain.stdout }
+        expect (outcome.exit_code, outcome.stdout) == (0, plain.stdout)
+        expect messages(outcome.stderr) == messages(plain.stderr)
         continue
       }
 
@@ -255,7 +271,7 @@ test "a bare CR ends a line" with scenarios {
   sound = four_lines.replace("\n", "\r") + "balance north = works # in\r\n  - link\r"
   stray = four_lines + "balance north = works - link\n# balance south = link\n  - homes\n"
   with_tool(() => {
-    expect run_command("", input: sound) == CommandResult { stdout: north_loses }
+    expect run_command("", input: sound) == north_loses
 
     refused = run_command("", input: stray.replace("\n", "\r"))
     expect (refused.exit_code, refused.stdout) == (1, "")
@@ -266,9 +282,7 @@ test "a bare CR ends a line" with scenarios {
 
 test "files that begin with a byte-order mark can be joined, even an empty one" with scenarios {
   joined = "\u{feff}{four_lines}{each("", "\u{feff}")}\u{feff}balance north = works - link\n"
-  with_tool(() => {
-    expect run_command("", input: joined) == CommandResult { stdout: north_loses }
-  })
+  with_tool(() => { expect run_command("", input: joined) == north_loses })
 }
 
 test "a drawn file gets the same report or errors, however its lines are saved" (seed: u64)
@@ -962,8 +976,6 @@ fn warnings_due(file: File, statements: [Text]) -> List<Text> {
   due
 }
 
-fn headings(stderr: Str) -> List<Text> { stderr.lines().chunks(3).map(lines => Text(lines[0])) }
-
 test "a drawn file gets just the warnings that are due, in order, and its usual report" (seed: u64)
     with scenarios {
   with_tool(() => {
@@ -995,4 +1007,14 @@ test "a drawn file gets just the warnings that are due, in order, and its usual 
 test "a meter is used even if it cancels, or is multiplied by 0" with scenarios {
   input = "{three_meters}formula f = 0 * homes\nbalance b = works + link - link + f"
   with_tool(() => { expect run_command("", input: input).stderr == "" })
+}
+
+test "a reader that goes away doesn't keep a warning back" with scenarios {
+  with_tool(() => {
+    write_file("day.water", "{four_lines}balance north = works - link")
+    process = start_command("day.water")
+    process.close_output()
+    expect process.wait_for_exit(1m) == 141
+    expect process.stderr() == north_loses.stderr.replace("<stdin>", "day.water")
+  })
 }

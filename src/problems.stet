@@ -10,6 +10,9 @@ pub const start_of_file = Span { start: 0, end: 0, line: 1, column: 1 }
 
 pub data Problem { span: Span, message: Text }
 
+// An error stops the report, and a warning comes with it.
+pub type Severity = error | warning
+
 // Why a file has no report, in the order of the file.
 pub type Problems { pub readonly list: List<Problem> }
 
@@ -22,7 +25,7 @@ pub fn Problems.new(take list: List<Problem>) -> Problems {
 const context_bytes = 100
 
 // Says where the problem is and what it is, and then underlines it in its line of `source`.
-pub fn Problem.describe(self, file_name: Str, source: Str) -> Text {
+pub fn Problem.describe(self, file_name: Str, source: Str, severity: Severity = :error) -> Text {
   before = printable(line_before(source[..@span.start]))
   marked = printable(source[@span.start..@span.end])
   after = printable(line_after(source[@span.end..]))
@@ -30,7 +33,7 @@ pub fn Problem.describe(self, file_name: Str, source: Str) -> Text {
   indent = " ".repeat(unicode.display_width(before))
   underline = "^".repeat(max(unicode.display_width(marked), 1))
   """
-    {printable(file_name)}:{@span.line}:{@span.column}: error: {printable(@message)}
+    {printable(file_name)}:{@span.line}:{@span.column}: {severity.name}: {printable(@message)}
       {@span.line} | {before}{marked}{after}
       {margin} | {indent}{underline}
     """

@@ -12,6 +12,8 @@ pub data Threshold { multiple: Ratio, span: Span }
 pub data Definition { name: Text, span: Span, body: Body }
   where if body is :meter(meter) { meter.name == name } else { true }
 
+pub fn Definition.is_balance(self) -> Bool { @body is :formula(formula) and formula.is_balance }
+
 pub type Body =
   | meter(Meter)
   | missing_reading(Span)  // a meter, with the place where its reading should be

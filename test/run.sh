@@ -30,6 +30,15 @@ expect_text out 'north    20.00       ± 5.00      10.00  m3    LOSS'
 expect_exit 0 "$PROGRAM" --threshold 4 < day.water
 expect_text out 'not significant'
 
+# A warning changes neither the report nor the exit code, even if it can't be written.
+"$PROGRAM" day.water > usual
+echo 'meter spare = 1 m3 +- 1%' | cat day.water - > spare.water
+expect_exit 0 "$PROGRAM" spare.water
+expect_text err 'spare.water:5:7: warning:'
+cmp out usual
+"$PROGRAM" spare.water > out 2>&-
+cmp out usual
+
 echo 'meter gap = ?' >> day.water
 expect_exit 1 "$PROGRAM" day.water
 expect_text err 'day.water:5:13: error: missing reading'
