@@ -1018,3 +1018,26 @@ test "a reader that goes away doesn't keep a warning back" with scenarios {
     expect process.stderr() == north_loses.stderr.replace("<stdin>", "day.water")
   })
 }
+
+test "a district that a sum counts twice gets a warning, and the figures are kept" with scenarios {
+  stdout = """
+    balance   value  uncertainty  threshold  unit  verdict
+    north     50.00      ± 50.00     100.00  m3    not significant
+    south     70.00      ± 50.00     100.00  m3    not significant
+    town     120.00      ± 42.43      84.85  m3    LOSS
+    (sum)    170.00      ± 78.10     156.20  m3    LOSS
+
+    Flagged for a loss above 2 × its uncertainty: 1 of 3 balances.
+
+    """
+  stderr = """
+    <stdin>:5:9: warning: the sum may count `north` twice, since two or more of the named balances include it
+      5 | balance north = works - link
+        |         ^^^^^
+
+    """
+  with_tool(() => {
+    expect run_command("--sum {each("town,north", "north,town")}", input: north_and_south)
+      == CommandResult { stdout, stderr }
+  })
+}
