@@ -954,6 +954,7 @@ test "there's no warning without a report" with scenarios {
     (with_bypass + "balance b = c", "7010", "", 1),
     (with_bypass, "?", "", 1),
     (with_bypass, "7010", "-s nowhere", 2),
+    (with_bypass + "balance b = north", "?", "-s north,b", 1),
   )
   with_tool(() => {
     table = "date,inlet,bypass\n2027-01-01,500,7000\n2027-01-02,95,{last_cell}\n"
@@ -963,13 +964,22 @@ test "there's no warning without a report" with scenarios {
   })
 }
 
+fn counted_twice(name: Str) -> Text {
+  "warning: the sum may count `{name}` twice, since two or more of the named balances include it"
+}
+
 // The first line of each warning for `statements`, which are `file`'s, with one on each line.
-fn warnings_due(file: File, statements: [Text]) -> List<Text> {
+fn warnings_due(file: File, statements: [Text], summed: [Text]) -> List<Text> {
   var due = List<Text>()
   for at, statement in statements {
     [keyword, name, ..] = statement.words().list() else panic("a bad statement")
     if keyword == "meter" and not file.balances().any(balance => file.includes(balance, name)) {
       due.push("<stdin>:{at + 1}:7: warning: no balance uses the meter `{name}`")
+    }
+
+    includers = file.balances().filter(each => summed.has(each.name) and file.includes(each, name))
+    if keyword == "balance" and includers.size >= 2 {
+      due.push("<stdin>:{at + 1}:9: {counted_twice(name)}")
     }
   }
 
@@ -982,14 +992,20 @@ test "a drawn file gets just the warnings that are due, in order, and its usual 
     var rng = random.new(seed)
     table = Table.draw(edit rng)
     write_file("days.csv", table.write(edit rng))
-    for has_table in [false, true] {
+    for (has_table, has_sum) in [(false, false), (true, false), (false, true), (true, true)] {
       file = if has_table { table.formulas() } else { table.file }
       statements = file.statements(edit rng)
-      outcome =
-        run_command(if has_table { "-r days.csv" } else { "" }, input: statements.join("\n"))
-      expect headings(outcome.stderr) == warnings_due(file, statements)
+      var model = checker.check(statements.join("\n"), has_table: has_table)
+      var arguments = Text(if has_table { "-r days.csv" } else { "" }), summed = List<Text>()
+      if has_sum {
+        summed = file.draw_group(edit rng).0
+        arguments += " -s {summed.join(",")}"
+        model.set_sum(group.members(summed, model.balances))
+      }
 
-      model = checker.check(statements.join("\n"), has_table: has_table)
+      outcome = run_command(arguments, input: statements.join("\n"))
+      expect headings(outcome.stderr) == warnings_due(file, statements, summed)
+
       usual = if has_table {
         report.summary_by_period(
           model,
@@ -1039,5 +1055,32 @@ test "a district that a sum counts twice gets a warning, and the figures are kep
   with_tool(() => {
     expect run_command("--sum {each("town,north", "north,town")}", input: north_and_south)
       == CommandResult { stdout, stderr }
+  })
+}
+
+test "a sum's warnings are for the balances that its members share, and for nothing else"
+    with scenarios {
+  input = north_and_south + """
+    balance rest = town - north
+    formula half = north / 2
+    balance upper = half
+    balance lower = half
+    balance inflow = works
+    balance same_inflow = works
+    """
+  cases: List<(Text, List<Text>)> = [
+    ("north,south", []),
+    ("inflow,same_inflow", []),
+    ("rest", []),
+    ("rest,north", ["north"]),
+    ("upper,lower", ["north"]),
+    ("upper,lower,north,town", ["north"]),
+    ("rest,town", ["north", "south", "town"]),
+  ]
+  with_tool(() => {
+    for (summed, shared) in cases {
+      expect messages(run_command("-s {summed}", input: input).stderr)
+        == shared.map(name => counted_twice(name))
+    }
   })
 }
