@@ -88,8 +88,8 @@
 - Once the formula file is sound by itself, a meter that lacks its column, or is typed and has one, is
   reported first, in the same run as the table's own errors. But a table that can't be read at all
   exits with 2 before either file is checked.
-- `(sum)` is what a balance that added the named ones would be. So a meter that they share cancels,
-  and a district counts twice if it's named beside a balance that already includes it.
+- `(sum)` is what a balance that added the named ones would be, even if it gets a warning. A balance
+  includes one that it uses even if that one cancels, or is multiplied by 0.
 - Every wrong name in `--sum` is reported in one run. The units are compared once the names are right,
   and the first named balance in the file whose unit differs from those above it is blamed.
 - `--explain` may be given twice, since it has no value to lose.

@@ -194,10 +194,16 @@ The table ends with one more row, which is rounded and judged like the others:
 
     (sum)    135.00      ± 27.32      54.64  m3    LOSS
 
-It's what `balance … = north + south` would give, so a meter between the districts cancels. **A
-district counts twice if you also name a balance that includes it,** as in `--sum north,town`. With
+It's what `balance … = north + south` would give, so a meter between the districts cancels. With
 `--readings`, the sum has a row for each period and an overall row. The last line doesn't count these
 rows, and `--explain` leaves them out.
+
+A district counts twice if you also name a balance that includes it, as in `--sum north,town`. A
+balance includes itself and every balance that it uses, directly or through other formulas or
+balances. Each one that two or more of the named ones include gets a warning. The figures are kept,
+since with `rest = town - north` it's fair to add `rest` and `north`. **Balances that share only meters
+or formulas get no warning,** so a town that's written straight from its meters can still count a
+district twice.
 
 The names can come in any order, and spaces around them are ignored. They're checked once the formula
 file is sound, and before the table's cells. One that's empty, given twice or not a balance's is a

@@ -143,8 +143,10 @@ fn main() -> u8 {
     return invalid_file
   }
 
+  var summed = List<Text>()
   if options.sum is some(listed) {
-    members = group.members(group.split(listed), model.balances) catch refusal {
+    summed = group.split(listed)
+    members = group.members(summed, model.balances) catch refusal {
       for message in describe(refusal, file_name, source) { io.print_error(message) }
       return wrong_command_line
     }
@@ -164,7 +166,7 @@ fn main() -> u8 {
 
   // The warnings come first, since a reader that leaves partway through the report ends the
   // program.
-  for warning in usage.unused_meters(model.definitions) {
+  for warning in usage.warnings(model.definitions, summed) {
     io.print_error(warning.describe(file_name, source, :warning))
   }
 
