@@ -61,7 +61,7 @@ fn index_by_name(definitions: [Definition], edit problems: List<Problem>) -> Map
   positions
 }
 
-pub fn names_used(definition: Definition) -> List<(Text, Span)> {
+fn names_used(definition: Definition) -> List<(Text, Span)> {
   :formula(formula) = definition.body else return []
   formula.steps.filter_map(step => if step.action is :name(name) {
     (name, step.span)

@@ -33,6 +33,19 @@ names=$(awk 'BEGIN { for (i = 18000; i > 1; i--) printf "d%d,", i; print "d1" }'
 tail -n 4 report > out
 expect_row '(sum) 18000.00 ± 5.00 10.00 m3 LOSS'
 
+# Each of 18,000 balances in a sum includes `base`, through 100,000 formulas, and 100,000 meters are
+# forgotten.
+awk 'BEGIN {
+  print "meter a = 1 L +- 1%\nbalance base = a\nformula f0 = base"
+  for (i = 1; i <= 100000; i++) print "formula f" i " = f" (i - 1) "\nmeter spare" i " = 1 L +- 1%"
+  for (i = 1; i <= 18000; i++) print "balance d" i " = f100000"
+}' > shared.water
+timeout 60 "$PROGRAM" -t 2 --sum "$names" shared.water > report 2> err
+tail -n 4 report > out
+expect_row '(sum) 18000.00 ± 180.00 360.00 L LOSS'
+test "$(grep -c 'warning: the sum may count' err)" = 1
+test "$(grep -c 'warning: no balance uses the meter `spare' err)" = 100000
+
 # a - (a - (a - …)), with 200,000 parentheses.
 awk 'BEGIN {
   printf "meter a = 7 L +- 4 L\nbalance nested = "
