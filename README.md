@@ -257,6 +257,12 @@ Proved about errors:
 - A file or a table that's refused has at least one error, prints a message for each and no report,
   and exits with 1.
 
+Proved about warnings, once the statements have been read:
+- Each meter that no balance uses, directly or through formulas, gets one warning, and no other meter
+  gets any. Given the names in `--sum`, the same goes for each balance that two or more of them include.
+- The warnings are printed in the file's order, before every report, and only if the report is then
+  attempted. A report that's written in full exits with 0, whatever the warnings.
+
 Proved about lines:
 - Outside parentheses, nothing after a blank or comment-only line joins the statement above.
   Finding the words and parentheses, and the line that each is on, is only tested. So is the error
@@ -282,8 +288,11 @@ Also only tested:
   the start of a line is ignored, and that U+2028 and the other four are refused.
 - Splitting a table's line into cells. That a row of the wrong length, broken quoting, two columns
   for one meter and a column for a typed meter are refused.
+- That an option given twice, a sign after a `-` and a misplaced `#` are refused.
 - That a sound file or table is accepted.
-- The line, column and wording of each error, and that a refused `--sum` gets a message.
+- That a warning leaves the report as it was.
+- The line, column and wording of each error and warning, and that a refused `--sum` gets a
+  message.
 - The printed figures, with their square roots and rounding, the report's layout, its last line, and
   `--explain`.
 
@@ -293,6 +302,7 @@ each error points (src/faults.tests). They put gaps and refused line breaks anyw
 save them with every kind of line end (src/layout.tests). They move those files' readings to tables,
 plant gaps there, and compare each period with its readings typed in (src/tables.tests). They compare
 a drawn `--sum` with the exact model, and the rest of its report with the one without it
-(src/report.tests). They compare the search for cycles with a plain one, and run the built program on
-formulas that are nested 100,000 deep, on sums with 20,000 divisors, on a `--sum` of 18,000 balances,
-and on a year of days for 2,000 meters.
+(src/report.tests). They compare a drawn file's warnings with a plain model's, and put a `#` anywhere
+in it (src/main.tests). They compare the search for cycles with a plain one, and run the built program
+on formulas that are nested 100,000 deep, on sums with 20,000 divisors, on a `--sum` of 18,000
+balances, on 100,000 forgotten meters, and on a year of days for 2,000 meters.

@@ -28,6 +28,7 @@ pub type Model {
   pub readonly sum: Balance? = none,  // the one that `--sum` asks for, which isn't among `balances`
   pub readonly multiple: Ratio,
 }
+  claim have_distinct_names(@definitions)
   claim has_typed_readings(@network.nodes, @typed)
   claim every balance in @balances { balance.quantity.node < @network.nodes.size }
 
@@ -192,6 +193,10 @@ pub fn check(source: Str, take chosen_multiple: Ratio? = none, has_table: Bool =
 
   claim if succeeds and parser.parse(source) returns script {
     (old chosen_multiple else script.thresholds.first()?.multiple) == result.multiple
+  }
+
+  claim if succeeds and parser.parse(source) returns script {
+    result.definitions == script.definitions
   }
 
   claim if succeeds { result.sum is none }

@@ -55,7 +55,23 @@ fn read_source(file: cli.FileOrDash?) -> Text {
 }
 
 fn read_table(file: cli.File?) -> Text? {
+  claim if succeeds { (result is none) == (file is none) }
+
   line_breaks.normalize(io.read((try file).path()).utf8_lossy())
+}
+
+fn print_warnings(model: checker.Model, summed: [Text], file_name: Str, source: Str) {
+  // Each warning that's due is printed once, in the file's order, and nothing else is.
+  spec due = usage.due(model.definitions, summed, model.definitions.size)
+  claim io.print_error.calls.size == due.size
+  claim before io.print_error(text) {
+    due.get(io.print_error.calls.size) is some(next)
+      and text == next.describe(file_name, source, :warning)
+  }
+
+  for warning in usage.warnings(model.definitions, summed) {
+    io.print_error(warning.describe(file_name, source, :warning))
+  }
 }
 
 fn print_report(model: checker.Model, series: Series?, should_explain: Bool) {
@@ -116,6 +132,18 @@ fn main() -> u8 {
     print_report called or group.members failed _ or periods.check failed _
   }
 
+  // A report comes after its file's warnings, and they only come with a report.
+  claim before print_report(model, _, _) {
+    print_warnings.calls.size == 1
+      and last print_warnings(warned, _, _, _) returned _
+      and warned.definitions == model.definitions
+  }
+
+  claim after print_warnings(_, _, _, _) returned _ { print_report called }
+
+  // Whatever the warnings are, a report that's written in full exits with 0.
+  claim every print_report returned _ { result == 0 }
+
   // A file that's refused ends with its own exit code, and none of its problems is kept back.
   claim every checker.check failed problems {
     result == invalid_file and io.print_error.calls.size == problems.list.size
@@ -166,10 +194,7 @@ fn main() -> u8 {
 
   // The warnings come first, since a reader that leaves partway through the report ends the
   // program.
-  for warning in usage.warnings(model.definitions, summed) {
-    io.print_error(warning.describe(file_name, source, :warning))
-  }
-
+  print_warnings(model, summed, file_name, source)
   print_report(model, series, options.explain) catch e {
     return io.report(output_lost, "waterbalance: the report is incomplete: {e}")
   }
