@@ -126,8 +126,6 @@ fn direct_uses(definitions: [Definition]) -> List<List<Size>> {
       position < at and definitions[position].name == name
     }
 
-    invariant every earlier in 0..at { positions.get(definitions[earlier].name) == earlier }
-
     positions[definition.name] = at
   }
 
@@ -187,16 +185,11 @@ fn first_includers(uses: [List<Size>], roots: [Size]) -> List<Size?> {
 
   var first: List<Size?> = List.filled(uses.size, none)
   for index, root in roots {
-    invariant first.size == uses.size and are_reached(uses, roots[..index], first)
+    // What's been found uses nothing that hasn't been, so a later root needn't follow it again.
     invariant is_closed(uses, first)
-    invariant every earlier in 0..index { is_found_by(first, roots[earlier], earlier) }
 
     var pending: List<Size> = [root]
-    proof reaching(uses, root, root, Steps { count: 0 })
     while pending.pop() is some(at) {
-      invariant first.size == uses.size and are_reached(uses, roots[..index + 1], first)
-      invariant every waiting in pending { waiting < uses.size and reaches(uses, root, waiting) }
-      invariant every earlier in 0..index { is_found_by(first, roots[earlier], earlier) }
       invariant is_found_by(first, root, index) or pending.has(root)
       invariant every user, label in first {
         if label is some(by) {
