@@ -1,9 +1,10 @@
 # Notes
 
 ## Open questions about the spec
-- What should `--sum` do with balances in different units? The ticket doesn't say, and rules 4 and 5
-  forbid adding them. Today it's refused, even for `m3` and `kL`, with an error that points to the
-  balance in the file. The exit code is 2, since the file is sound by itself.
+- Should a line that ends in a sign be refused above a comment-only line? With `link -`, `works +` and
+  `homes` on three lines in parentheses, switching off the middle one leaves `link - homes`, which
+  flips `homes`. No two signs meet, so today it's accepted. README.md advises keeping each sign on its
+  term's line.
 
 ## Rules that must always hold
 1. Each meter counts once in a balance, with its net coefficient. One that leaves a district and

@@ -184,7 +184,7 @@ The table is checked once the formula file is sound. Each of these is an error, 
 
 A year of days for 2,000 meters in 50 districts, and the town that they add up to, takes about three
 seconds. The time grows with the meters in each balance, so if each of the 50 adds to the last, it's
-about 25.
+about 25. A table's time and memory also grow with the periods times the meters, typed ones included.
 
 ## A sum of balances
 
@@ -207,7 +207,15 @@ district twice.
 
 The names can come in any order, and spaces around them are ignored. They're checked once the formula
 file is sound, and before the table's cells. One that's empty, given twice or not a balance's is a
-wrong command line. So are balances in different units, until you convert one with `as` in the file.
+wrong command line. So are balances in different units, even `m3` and `kL`, until you convert one with
+`as` in the file.
+
+## Limits
+
+- Files must be UTF-8.
+- A file that's cut short may go unnoticed, if what's left is sound.
+- Scaling by hand keeps the old unit, so `(brewery / 1000) as m3` divides twice. Convert with `as` alone.
+- Any number in a cell is believed, even a logger's `-9999` or a stuck register.
 
 ## What's proved and what's tested
 
