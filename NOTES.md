@@ -1,11 +1,5 @@
 # Notes
 
-## Open questions about the spec
-- Should a line that ends in a sign be refused above a comment-only line? With `link -`, `works +` and
-  `homes` on three lines in parentheses, switching off the middle one leaves `link - homes`, which
-  flips `homes`. No two signs meet, so today it's accepted. README.md advises keeping each sign on its
-  term's line.
-
 ## Rules that must always hold
 1. Each meter counts once in a balance, with its net coefficient. One that leaves a district and
    enters its neighbor cancels completely when they're combined, however deeply the formulas nest.

@@ -80,8 +80,15 @@ parentheses:
       - link)
 
 A `-` can't be followed by another `-` or a `+`, even on a later line, since that's what a
-switched-off term can leave behind. `a + -b`, `a - (-b)` and `a * -1` are fine. Keep each sign on its
-term's line, as above, so that they're switched off together.
+switched-off term can leave behind. `a + -b`, `a - (-b)` and `a * -1` are fine.
+
+**Keep each sign on its term's line,** as above. Otherwise, switching off a term can flip the next
+one's sign. A line may end in a sign, even above a comment-only line, so this is accepted, and it
+subtracts `homes` where it used to add it:
+
+    balance south = (link -
+      # works +
+      homes)
 
 If you comment out only a formula's first line, the rest is an error. **But if you delete that line
 outright and leave no gap, the rest joins the formula above, with no warning.** A blank line between
