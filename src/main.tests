@@ -65,6 +65,42 @@ test "--explain lists the net coefficients, and the meters that cancel" with sce
   })
 }
 
+test "--explain gives a conversion's coefficient in full, and a third as a fraction"
+    with scenarios {
+  input = """
+    threshold 2
+    meter works = 500 m3 +- 2%
+    meter link = 300 m3 +- 30 m3
+    meter farm = 10000 gal +- 1%
+    meter mill = 2000 ft3 +- 50 ft3
+    meter homes = 40000 impgal +- 2%
+    meter estate = 90 m3 +- 6 m3
+    formula north = works - link - farm as m3 - mill as m3
+    formula south = link - homes as m3 - estate / 3
+    balance town = north + south
+
+    """
+  stdout = """
+    balance   value  uncertainty  threshold  unit  verdict
+    town     193.67      ± 10.93      21.85  m3    LOSS
+
+    Flagged for a loss above 2 × its uncertainty: 1 of 1 balance.
+
+    town, in m3:
+      meter       coefficient  reading  uncertainty  unit    contribution
+      works                 1      500         ± 10  m3           ± 10.00
+      homes       -0.00454609    40000        ± 800  impgal        ± 3.64
+      estate             -1/3       90          ± 6  m3            ± 2.00
+      mill    -0.028316846592     2000         ± 50  ft3           ± 1.42
+      farm    -0.003785411784    10000        ± 100  gal           ± 0.38
+      canceled: link
+
+    """
+  with_tool(() => {
+    expect run_command("--explain", input: input) == CommandResult { stdout }
+  })
+}
+
 // The uncertainty of `north` is exactly 0.5.
 fn district(inlet: Str) -> Text {
   """
@@ -92,6 +128,33 @@ test "small and exact balances keep their digits" with scenarios {
       == "b 0.0010 ± 0.0000 0.0000 L LOSS"
     expect first_row("-t 2", "meter a = 9 L ± 1 L\nbalance b = a - a")
       == "b 0.00 ± 0.00 0.00 L not significant"
+  })
+}
+
+test "each row has its own rounding, and a half goes away from zero" with scenarios {
+  input = """
+    threshold 2
+    meter drip = 45 L +- 3 L
+    meter tank = 2.345 m3 +- 0%
+    meter back = -50 m3 +- 2%
+    balance small = drip as ML
+    balance half = tank
+    balance minus_half = -tank
+    balance reverse = 0.1 * back + 0.2 * back - 0.3 * back
+
+    """
+  stdout = """
+    balance         value  uncertainty  threshold  unit  verdict
+    small       0.0000450  ± 0.0000030  0.0000060  ML    LOSS
+    half             2.35       ± 0.00       0.00  m3    LOSS
+    minus_half      -2.35       ± 0.00       0.00  m3    gain: check the meters
+    reverse          0.00       ± 0.00       0.00  m3    not significant
+
+    Flagged for a loss above 2 × its uncertainty: 2 of 4 balances.
+
+    """
+  with_tool(() => {
+    expect run_command("", input: input) == CommandResult { stdout }
   })
 }
 
@@ -133,6 +196,34 @@ test "one problem hides every balance, even a sound one" with scenarios {
   with_tool(() => {
     expect run_command("", input: "{district("9")}\n{lines}\n")
       == CommandResult { exit_code: 1, stderr: "{message}\n" }
+  })
+}
+
+test "a mistake is refused even if it's multiplied by 0, or cancels" with scenarios {
+  (lines, start) = each(
+    (
+      "balance north = works - link - homes\nformula one = two\nformula two = north - 0 * one\n",
+      "<stdin>:6:15: error: circular definition: one -> two -> one",
+    ),
+    (
+      "meter tap = 5 kL +- 1%\nbalance north = works - link - homes + (tap - tap)\n",
+      "<stdin>:6:38: error: mismatched units",
+    ),
+  )
+  with_tool(() => {
+    outcome = run_command("", input: three_meters + lines)
+    expect (outcome.exit_code, outcome.stdout) == (1, "")
+    expect headings(outcome.stderr) is [heading] and heading.starts_with(start)
+  })
+}
+
+test "with no threshold, the first balance is blamed" with scenarios {
+  input = three_meters.replace("threshold 2\n", "") + "balance north = works - link - homes\n"
+  with_tool(() => {
+    outcome = run_command("", input: input)
+    expect (outcome.exit_code, outcome.stdout) == (1, "")
+    expect headings(outcome.stderr) is [heading]
+      and heading.starts_with("<stdin>:4:9: error: no threshold")
   })
 }
 
@@ -501,6 +592,22 @@ test "a gap in the table is pointed out, and hides every balance" with scenarios
   })
 }
 
+test "a thousands separator in a cell makes its row too long" with scenarios {
+  formulas = """
+    threshold 2
+    meter inlet = logged m3 +- 3 m3
+    meter homes = 980 m3 +- 4 m3
+    balance north = inlet - homes
+
+    """
+  with_tool(() => {
+    outcome = run_with_table(formulas, "date,inlet\n2027-01-01,990\n2027-01-02,1,005\n")
+    expect (outcome.exit_code, outcome.stdout) == (1, "")
+    expect headings(outcome.stderr) is [heading]
+      and heading.starts_with("days.csv:3:14: error: this row has 3 cells")
+  })
+}
+
 test "an error names the file that's at fault" with scenarios {
   falling = """
     date,works,link,homes
@@ -748,6 +855,16 @@ test "a sum of different units is refused at the balance, and hides every balanc
   })
 }
 
+test "a sum can't mix m3 and kL, though they're the same size" with scenarios {
+  input = three_meters + "balance north = works - link\nbalance south = (link - homes) as kL\n"
+  with_tool(() => {
+    outcome = run_command("--sum south,north", input: input)
+    expect (outcome.exit_code, outcome.stdout) == (2, "")
+    expect headings(outcome.stderr) is [heading]
+      and heading.starts_with("<stdin>:6:9: error: mismatched units")
+  })
+}
+
 test "the names are checked once the file is sound, and before the table's cells" with scenarios {
   with_tool(() => {
     gap = three_districts.replace("west_in = 400", "west_in = ?")
@@ -837,6 +954,23 @@ test "switching off a term between two minus signs doesn't add the next one" wit
   with_tool(() => {
     expect run_command("", input: "{three_meters}balance south = (link -\n  # works\n  - homes)\n")
       == CommandResult { exit_code: 1, stderr }
+  })
+}
+
+test "a line may end in a sign above a comment-only line, and the next term takes that sign"
+    with scenarios {
+  stdout = """
+    balance  value  uncertainty  threshold  unit  verdict
+    south    70.00      ± 50.00     100.00  m3    not significant
+
+    Flagged for a loss above 2 × its uncertainty: 0 of 1 balance.
+
+    """
+  with_tool(() => {
+    outcome =
+      run_command("", input: "{three_meters}balance south = (link -\n  # works +\n  homes)\n")
+    expect (outcome.exit_code, outcome.stdout) == (0, stdout)
+    expect headings(outcome.stderr) == ["<stdin>:2:7: warning: no balance uses the meter `works`"]
   })
 }
 
