@@ -1,8 +1,5 @@
 fn refusals(lines: [Str]) -> List<Text> {
-  _ = check(lines.join("\n")) catch problems {
-    return problems.list.map(each => "{each.span.line}:{each.span.column}: {each.message}")
-  }
-
+  _ = check(lines.join("\n")) catch found { return problems.in_brief(found.list) }
   []
 }
 

@@ -13,7 +13,7 @@ fn read(kind: ColumnKind, values: [Str]) -> List<Text> {
   }
 
   if found.is_empty() { return readings.map(reading => decimals.exact(reading)) }
-  found.map(each => "{each.span.line}:{each.span.column}: {each.message}")
+  problems.in_brief(found)
 }
 
 test "a logged cell is its period's reading, and may be negative" {

@@ -1,4 +1,4 @@
-fn decimal(text: Str) -> Ratio { Ratio.parse(text) else panic("not a number: {text}") }
+import ./ratio { decimal }
 
 test "a half is rounded away from zero, and zero has no sign" {
   expect fixed(decimal("2.345"), 2) == "2.35" and fixed(decimal("2.3449"), 2) == "2.34"

@@ -1,6 +1,7 @@
 // Plants one fault in a drawn file, and says where the error has to point.
 import random { Rng }
 import ./drawn { Definition, File, draw_unit, is_flow, pick, signed }
+import ./layout
 
 pub table Fault    | message: Str {
   missing_reading  | "missing reading for the meter"
@@ -16,7 +17,8 @@ pub table Fault    | message: Str {
   second_sign      | "can't follow `-`"
 }
 
-pub data FaultyFile { source: Text, line: Int, column: Int }
+// `error_start` is how its one error has to begin.
+pub data FaultyFile { source: Text, error_start: Text }
 
 // This goes just before the place to point to. Of several, the first in the file counts.
 const mark = "§"
@@ -25,11 +27,9 @@ pub fn FaultyFile.draw(edit rng: Rng, fault: Fault) -> FaultyFile {
   var file = File.draw(edit rng)
   plant(edit rng, edit file, fault)
   marked = file.write(edit rng)
-  lines = marked.cut_text(mark).0.split('\n').list()
   FaultyFile {
     source: marked.replace(mark, ""),
-    line: lines.size,
-    column: lines[lines.size - 1].char_count() + 1,
+    error_start: layout.error_after(marked.cut_text(mark).0),
   }
 }
 

@@ -16,7 +16,7 @@ fn chosen(listed: Str) -> List<Text> {
   found = members(split(listed), model.balances) catch refusal {
     return match refusal {
       :wrong_names(messages) => messages
-      :mismatch(each) => ["{each.span.line}:{each.span.column}: {each.message}"]
+      :mismatch(problem) => problems.in_brief([problem])
     }
   }
 

@@ -236,7 +236,7 @@ test "a fault anywhere in a drawn file gets one error, at its place, and no bala
       outcome = run_command(if rng.chance(0.5) { "" } else { "-e -t 2" }, input: file.source)
       expect (outcome.exit_code, outcome.stdout) == (1, "")
       expect outcome.stderr.lines() is [heading, _, _]
-        and heading.starts_with("<stdin>:{file.line}:{file.column}: error: ")
+        and heading.starts_with(file.error_start)
         and heading.contains(fault.message)
     }
   })

@@ -3,12 +3,9 @@ import ./parser
 // Returns the names in order, and the problems.
 fn ordered(lines: [Str]) -> (List<Text>, List<Text>) {
   definitions = parser.parse(lines.join("\n")).definitions
-  var problems = List<Problem>()
-  order = dependency_order(definitions, edit problems)
-  (
-    order.map(position => definitions[position].name),
-    problems.map(each => "{each.span.line}:{each.span.column}: {each.message}"),
-  )
+  var found = List<Problem>()
+  order = dependency_order(definitions, edit found)
+  (order.map(position => definitions[position].name), problems.in_brief(found))
 }
 
 test "a name may be used before it's defined, and by two routes" {

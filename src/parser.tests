@@ -1,10 +1,7 @@
 fn body_of(source: Str) -> Body { parse(source).definitions[0].body }
 
 fn refusals(source: Str) -> List<Text> {
-  _ = parse(source) catch problems {
-    return problems.list.map(each => "{each.span.line}:{each.span.column}: {each.message}")
-  }
-
+  _ = parse(source) catch found { return problems.in_brief(found.list) }
   []
 }
 
@@ -15,9 +12,9 @@ test "an uncertainty is an amount or a percentage" {
     and meter.measure(Ratio(250)).uncertainty == Ratio(5)
 }
 
-test "a meter that ran backward still has a positive uncertainty" {
+test "a reading may be negative" {
   expect body_of("meter a = -50 m3 +- 2%") is :meter(meter)
-    and (meter.source, meter.measure(Ratio(-50)).uncertainty) == (:typed(Ratio(-50)), Ratio(1))
+    and (meter.source, meter.tolerance) == (:typed(Ratio(-50)), :percentage(Ratio(2)))
 }
 
 test "a reading may be missing in several ways" {

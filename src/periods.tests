@@ -20,7 +20,7 @@ fn read(declared: [Str], source: Str) -> List<Text> {
 }
 
 fn listed(file: Str, found: Problems) -> List<Text> {
-  found.list.map(each => "{file}:{each.span.line}:{each.span.column}: {each.message}")
+  problems.in_brief(found.list).map(error => "{file}:{error}")
 }
 
 const logged = "a = logged m3 ± 10%"

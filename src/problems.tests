@@ -1,3 +1,8 @@
+// Each problem as `line:column: message`, which is how other modules' tests compare them.
+pub fn in_brief(found: [Problem]) -> List<Text> {
+  found.map(each => "{each.span.line}:{each.span.column}: {each.message}")
+}
+
 // Describes a problem with the first `x` in `source`.
 fn describe_x(source: Str) -> List<Text> {
   start = source.find('x') else panic("there's no x")

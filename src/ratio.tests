@@ -1,4 +1,4 @@
-fn decimal(text: Str) -> Ratio { Ratio.parse(text) else panic("not a number: {text}") }
+pub fn decimal(text: Str) -> Ratio { Ratio.parse(text) else panic("not a number: {text}") }
 
 fn over(top: Int, bottom: Int) -> Ratio {
   Ratio(top).divided_by(Ratio(bottom)) else panic("division by zero")

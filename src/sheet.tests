@@ -6,7 +6,7 @@ fn refusals(source: Str) -> List<Text> {
   check_shape(rows, edit found)
   _ = columns(rows[0], meters_named(["a", "süd"]), edit found)
   _ = dates(rows[1..], edit found)
-  Problems(found).list.map(each => "{each.span.line}:{each.span.column}: {each.message}")
+  problems.in_brief(Problems(found).list)
 }
 
 fn meters_named(names: [Str]) -> Set<Text> { Set.of(names.map(name => Text(name))) }
