@@ -4,6 +4,11 @@ import server/scenarios { CommandResult, run_command, start_command, write_file 
 import ./drawn { File, pick }
 import ./faults { Fault, FaultyFile }
 import ./layout { GappedFile }
+import ./scenes/files {
+  clear_loss_report, district_with_inlet, linked_districts, linked_districts_for_table,
+  logged_inlet, meters_with_clear_loss, meters_with_hidden_loss, separate_districts,
+  separate_districts_for_table,
+}
 import ./tables { Table }
 
 const town: [u8] = embed "../examples/town.water"
@@ -101,22 +106,14 @@ test "--explain gives a conversion's coefficient in full, and a third as a fract
   })
 }
 
-// The uncertainty of `north` is exactly 0.5.
-fn district(inlet: Str) -> Text {
-  """
-    threshold 2
-    meter inlet = {inlet} m3 ± 0.3 m3
-    meter homes = 7.3 m3 ± 0.4 m3
-    balance north = inlet - homes
-    """
-}
-
 test "a loss is flagged just above the threshold, and not at it" with scenarios {
   with_tool(() => {
-    expect first_row("", district("8.3")) == "north 1.00 ± 0.50 1.00 m3 not significant"
-    expect first_row("", district("8.3000000000000000000001")) == "north 1.00 ± 0.50 1.00 m3 LOSS"
-    expect first_row("-t 1.96", district("8.3")) == "north 1.00 ± 0.50 0.98 m3 LOSS"
-    expect first_row("", district("5.3")) == "north -2.00 ± 0.50 1.00 m3 gain: check the meters"
+    expect first_row("", district_with_inlet("8.3")) == "north 1.00 ± 0.50 1.00 m3 not significant"
+    expect first_row("", district_with_inlet("8.3000000000000000000001"))
+      == "north 1.00 ± 0.50 1.00 m3 LOSS"
+    expect first_row("-t 1.96", district_with_inlet("8.3")) == "north 1.00 ± 0.50 0.98 m3 LOSS"
+    expect first_row("", district_with_inlet("5.3"))
+      == "north -2.00 ± 0.50 1.00 m3 gain: check the meters"
   })
 }
 
@@ -194,7 +191,7 @@ test "one problem hides every balance, even a sound one" with scenarios {
     ),
   )
   with_tool(() => {
-    expect run_command("", input: "{district("9")}\n{lines}\n")
+    expect run_command("", input: "{district_with_inlet("9")}\n{lines}\n")
       == CommandResult { exit_code: 1, stderr: "{message}\n" }
   })
 }
@@ -211,14 +208,15 @@ test "a mistake is refused even if it's multiplied by 0, or cancels" with scenar
     ),
   )
   with_tool(() => {
-    outcome = run_command("", input: three_meters + lines)
+    outcome = run_command("", input: meters_with_hidden_loss + lines)
     expect (outcome.exit_code, outcome.stdout) == (1, "")
     expect headings(outcome.stderr) is [heading] and heading.starts_with(start)
   })
 }
 
 test "with no threshold, the first balance is blamed" with scenarios {
-  input = three_meters.replace("threshold 2\n", "") + "balance north = works - link - homes\n"
+  input =
+    meters_with_hidden_loss.replace("threshold 2\n", "") + "balance north = works - link - homes\n"
   with_tool(() => {
     outcome = run_command("", input: input)
     expect (outcome.exit_code, outcome.stdout) == (1, "")
@@ -242,30 +240,6 @@ test "a fault anywhere in a drawn file gets one error, at its place, and no bala
   })
 }
 
-const four_lines = """
-  threshold 2
-  meter works = 1000 m3 +- 12 m3
-  meter link = 900 m3 +- 16 m3
-  meter homes = 90 m3 +- 15 m3
-
-  """
-
-const north_loses = CommandResult {
-  stdout: """
-    balance   value  uncertainty  threshold  unit  verdict
-    north    100.00      ± 20.00      40.00  m3    LOSS
-
-    Flagged for a loss above 2 × its uncertainty: 1 of 1 balance.
-
-    """,
-  stderr: """
-    <stdin>:4:7: warning: no balance uses the meter `homes`
-      4 | meter homes = 90 m3 +- 15 m3
-        |       ^^^^^
-
-    """,
-}
-
 test "a term after a blank or comment-only line doesn't join the formula above" with scenarios {
   gap = each("# balance south = link", "# balance south = (link", "#", "  ", "")
   stderr = """
@@ -275,8 +249,10 @@ test "a term after a blank or comment-only line doesn't join the formula above" 
 
     """
   with_tool(() => {
-    expect run_command("", input: "{four_lines}balance north = works - link\n{gap}\n  - homes\n")
-      == CommandResult { exit_code: 1, stderr }
+    expect run_command(
+      "",
+      input: "{meters_with_clear_loss}balance north = works - link\n{gap}\n  - homes\n",
+    ) == CommandResult { exit_code: 1, stderr }
   })
 }
 
@@ -292,8 +268,8 @@ test "a formula runs over consecutive lines, and past a gap inside parentheses" 
 
     """
   with_tool(() => {
-    expect run_command("", input: four_lines + switched_off) == north_loses
-    expect run_command("", input: four_lines + consecutive)
+    expect run_command("", input: meters_with_clear_loss + switched_off) == clear_loss_report
+    expect run_command("", input: meters_with_clear_loss + consecutive)
       == CommandResult { stdout: north_is_sound }
   })
 }
@@ -330,8 +306,10 @@ test "a comment doesn't swallow a term that an editor shows on the next line" wi
 
     """
   with_tool(() => {
-    expect run_command("", input: "{four_lines}balance north = works # in\u{2028}- link\n")
-      == CommandResult { exit_code: 1, stderr }
+    expect run_command(
+      "",
+      input: "{meters_with_clear_loss}balance north = works # in\u{2028}- link\n",
+    ) == CommandResult { exit_code: 1, stderr }
   })
 }
 
@@ -359,10 +337,11 @@ test "an unclear line break anywhere in a drawn file is named, at its place" (se
 }
 
 test "a bare CR ends a line" with scenarios {
-  sound = four_lines.replace("\n", "\r") + "balance north = works # in\r\n  - link\r"
-  stray = four_lines + "balance north = works - link\n# balance south = link\n  - homes\n"
+  sound = meters_with_clear_loss.replace("\n", "\r") + "balance north = works # in\r\n  - link\r"
+  stray =
+    meters_with_clear_loss + "balance north = works - link\n# balance south = link\n  - homes\n"
   with_tool(() => {
-    expect run_command("", input: sound) == north_loses
+    expect run_command("", input: sound) == clear_loss_report
 
     refused = run_command("", input: stray.replace("\n", "\r"))
     expect (refused.exit_code, refused.stdout) == (1, "")
@@ -372,8 +351,9 @@ test "a bare CR ends a line" with scenarios {
 }
 
 test "files that begin with a byte-order mark can be joined, even an empty one" with scenarios {
-  joined = "\u{feff}{four_lines}{each("", "\u{feff}")}\u{feff}balance north = works - link\n"
-  with_tool(() => { expect run_command("", input: joined) == north_loses })
+  joined =
+    "\u{feff}{meters_with_clear_loss}{each("", "\u{feff}")}\u{feff}balance north = works - link\n"
+  with_tool(() => { expect run_command("", input: joined) == clear_loss_report })
 }
 
 test "a drawn file gets the same report or errors, however its lines are saved" (seed: u64)
@@ -400,7 +380,7 @@ test "a drawn file gets the same report or errors, however its lines are saved" 
 
 test "a file from Windows is read, and a byte that isn't UTF-8 is pointed out" with scenarios {
   with_tool(() => {
-    write_file("bom", "\u{feff}{district("9").replace("\n", "\r\n")}")
+    write_file("bom", "\u{feff}{district_with_inlet("9").replace("\n", "\r\n")}")
     expect first_row("bom", "") == "north 1.70 ± 0.50 1.00 m3 LOSS"
 
     plus_minus_in_latin_1: [u8; 1] = [0xb1]
@@ -452,25 +432,6 @@ fn run_with_table(formulas: Str, table: Str, arguments: Str = "-r days.csv") -> 
   run_command(arguments, input: formulas)
 }
 
-const two_districts = """
-  threshold 2
-  meter works = register m3 +- 2%
-  meter link = register m3 +- 40 m3
-  meter homes = logged m3 +- 15 m3
-  balance north = works - link
-  balance south = link - homes
-  balance town = north + south
-
-  """
-
-const with_allowance = """
-  threshold 2
-  meter inlet = logged m3 +- 3 m3
-  meter allowance = 90 m3 +- 4 m3
-  balance north = inlet - allowance
-
-  """
-
 test "each balance has a row for each period, and a total" with scenarios {
   table = """
     date,works,link,homes
@@ -495,7 +456,8 @@ test "each balance has a row for each period, and a total" with scenarios {
 
     """
   with_tool(() => {
-    expect run_with_table(two_districts, table, "--readings days.csv") == CommandResult { stdout }
+    expect run_with_table(linked_districts_for_table, table, "--readings days.csv")
+      == CommandResult { stdout }
   })
 }
 
@@ -513,7 +475,7 @@ test "a tie that's repeated every day is still a tie overall" with scenarios {
 
     """
   with_tool(() => {
-    expect run_with_table(with_allowance, table) == CommandResult { stdout }
+    expect run_with_table(logged_inlet, table) == CommandResult { stdout }
   })
 }
 
@@ -543,7 +505,7 @@ test "a flow has a mean, and its table may come straight from a spreadsheet" wit
 }
 
 test "--explain explains only the overall rows" with scenarios {
-  formulas = two_districts
+  formulas = linked_districts_for_table
     .replace("balance north", "formula north")
     .replace("balance south", "formula south")
   table = """
@@ -588,7 +550,8 @@ test "a gap in the table is pointed out, and hides every balance" with scenarios
 
     """
   with_tool(() => {
-    expect run_with_table(two_districts, table) == CommandResult { exit_code: 1, stderr }
+    expect run_with_table(linked_districts_for_table, table)
+      == CommandResult { exit_code: 1, stderr }
   })
 }
 
@@ -617,13 +580,13 @@ test "an error names the file that's at fault" with scenarios {
 
     """
   (formulas, table, start) = each(
-    (two_districts, falling, "days.csv:4:18: error: the register `link` falls"),
-    (with_allowance, "date,inlet\n2027-01-01,100\n\n2027-01-01,100\n", "days.csv:4:1: error:"),
-    (with_allowance, "date,inlet,allowance\n2027-01-01,100,80\n", "<stdin>:3:7: error:"),
-    (with_allowance, "date,Inlet\n2027-01-01,100\n", "<stdin>:2:15: error: missing reading"),
+    (linked_districts_for_table, falling, "days.csv:4:18: error: the register `link` falls"),
+    (logged_inlet, "date,inlet\n2027-01-01,100\n\n2027-01-01,100\n", "days.csv:4:1: error:"),
+    (logged_inlet, "date,inlet,allowance\n2027-01-01,100,80\n", "<stdin>:3:7: error:"),
+    (logged_inlet, "date,Inlet\n2027-01-01,100\n", "<stdin>:2:15: error: missing reading"),
 
     // The table isn't checked until the formula file is sound.
-    (with_allowance + "balance b = c", "date,inlet\n?,?\n", "<stdin>:5:13: error:"),
+    (logged_inlet + "balance b = c", "date,inlet\n?,?\n", "<stdin>:5:13: error:"),
   )
   with_tool(() => {
     outcome = run_with_table(formulas, table)
@@ -661,17 +624,6 @@ test "each gap in a drawn table gets an error, in order, however its lines are s
   })
 }
 
-const north_and_east = """
-  threshold 2
-  meter north_in = register m3 +- 3%
-  meter north_homes = 950 m3 +- 0%
-  meter east_in = logged m3 +- 40 m3
-  meter east_homes = 500 m3 +- 0%
-  balance north = north_in - north_homes
-  balance east = east_in - east_homes
-
-  """
-
 test "two ditto marks in a column of notes are refused, and don't swallow a day" with scenarios {
   table = """
     date,north_in,east_in,notes
@@ -691,8 +643,10 @@ test "two ditto marks in a column of notes are refused, and don't swallow a day"
 
     """
   with_tool(() => {
-    expect run_with_table(north_and_east, table.replace("\n", each("\n", "\r\n", "\r")))
-      == CommandResult { exit_code: 1, stderr }
+    expect run_with_table(
+      separate_districts_for_table,
+      table.replace("\n", each("\n", "\r\n", "\r")),
+    ) == CommandResult { exit_code: 1, stderr }
   })
 }
 
@@ -704,21 +658,6 @@ test "a table that can't be read exits with 2" with scenarios {
 }
 
 // ## A sum of balances
-
-const three_districts = """
-  threshold 2
-  meter north_in = 900 m3 +- 2%
-  meter north_homes = 850 m3 +- 24 m3
-  meter east_in = 1600 m3 +- 2%
-  meter east_homes = 1530 m3 +- 24 m3
-  meter west_in = 400 m3 +- 1%
-  meter west_homes = 300 m3 +- 1%
-  formula west_use = west_homes
-  balance north = north_in - north_homes
-  balance east = east_in - east_homes
-  balance west = west_in - west_use
-
-  """
 
 test "--sum finds a loss that neither district shows, and the last line doesn't count it"
     with scenarios {
@@ -733,7 +672,7 @@ test "--sum finds a loss that neither district shows, and the last line doesn't 
 
     """
   with_tool(() => {
-    expect run_command("--sum {each("north,east", "east,north")}", input: three_districts)
+    expect run_command("--sum {each("north,east", "east,north")}", input: separate_districts)
       == CommandResult { stdout }
   })
 }
@@ -750,7 +689,7 @@ test "a sum is judged by the chosen multiple, and a tie isn't flagged" with scen
 
     """
   with_tool(() => {
-    expect run_command("-t 2.4 -s ' east , north'", input: three_districts)
+    expect run_command("-t 2.4 -s ' east , north'", input: separate_districts)
       == CommandResult { stdout }
   })
 }
@@ -808,7 +747,7 @@ test "with a table, a sum has a row for each period, and a total" with scenarios
 
     """
   with_tool(() => {
-    expect run_with_table(north_and_east, table, "-r days.csv --sum north,east")
+    expect run_with_table(separate_districts_for_table, table, "-r days.csv --sum north,east")
       == CommandResult { stdout }
   })
 }
@@ -836,13 +775,13 @@ test "a wrong name in --sum is given, and exits with 2" with scenarios {
     ("a\u{1b}[2J", "there's no balance named `a\u{fffd}[2J`"),
   )
   with_tool(() => {
-    expect run_command("--sum '{names}'", input: three_districts)
+    expect run_command("--sum '{names}'", input: separate_districts)
       == CommandResult { exit_code: 2, stderr: "waterbalance: --sum: {messages}\n" }
   })
 }
 
 test "a sum of different units is refused at the balance, and hides every balance" with scenarios {
-  input = three_districts + "balance hill = west as L\n"
+  input = separate_districts + "balance hill = west as L\n"
   stderr = """
     <stdin>:12:9: error: mismatched units: `--sum` can't add `hill`, in L, to `north`, in m3; convert its formula with `(…) as m3`
       12 | balance hill = west as L
@@ -856,7 +795,8 @@ test "a sum of different units is refused at the balance, and hides every balanc
 }
 
 test "a sum can't mix m3 and kL, though they're the same size" with scenarios {
-  input = three_meters + "balance north = works - link\nbalance south = (link - homes) as kL\n"
+  input =
+    meters_with_hidden_loss + "balance north = works - link\nbalance south = (link - homes) as kL\n"
   with_tool(() => {
     outcome = run_command("--sum south,north", input: input)
     expect (outcome.exit_code, outcome.stdout) == (2, "")
@@ -867,17 +807,17 @@ test "a sum can't mix m3 and kL, though they're the same size" with scenarios {
 
 test "the names are checked once the file is sound, and before the table's cells" with scenarios {
   with_tool(() => {
-    gap = three_districts.replace("west_in = 400", "west_in = ?")
+    gap = separate_districts.replace("west_in = 400", "west_in = ?")
     unsound = run_command("--sum {each("nowhere", "north,", "north,north")}", input: gap)
     expect (unsound.exit_code, unsound.stdout) == (1, "")
     expect unsound.stderr.lines() is [heading, _, _] and heading.starts_with("<stdin>:6:17:")
 
     table = "date,inlet\n2027-01-01,?\n"
     stderr = "waterbalance: --sum: there's no balance named `nowhere`\n"
-    expect run_with_table(with_allowance, table, "-r days.csv -s nowhere")
+    expect run_with_table(logged_inlet, table, "-r days.csv -s nowhere")
       == CommandResult { exit_code: 2, stderr }
 
-    refused = run_with_table(with_allowance, table, "-r days.csv -s north")
+    refused = run_with_table(logged_inlet, table, "-r days.csv -s north")
     expect (refused.exit_code, refused.stdout) == (1, "")
     expect refused.stderr.starts_with("days.csv:2:12:")
   })
@@ -885,32 +825,17 @@ test "the names are checked once the file is sound, and before the table's cells
 
 // ## An option that's given twice
 
-const three_meters = """
-  threshold 2
-  meter works = 1000 m3 +- 30 m3
-  meter link = 950 m3 +- 40 m3
-  meter homes = 880 m3 +- 30 m3
-
-  """
-
-const north_and_south = three_meters + """
-  balance north = works - link
-  balance south = link - homes
-  balance town = north + south
-
-  """
-
 fn given_twice(option: Str) -> CommandResult {
   CommandResult { exit_code: 2, stderr: "waterbalance: {option} was given twice (see --help)\n" }
 }
 
 test "a second sum or table doesn't replace the first" with scenarios {
   with_tool(() => {
-    expect run_command("-s north --sum south", input: north_and_south) == given_twice("--sum")
+    expect run_command("-s north --sum south", input: linked_districts) == given_twice("--sum")
 
     write_file("jan.csv", "date,inlet\n2027-01-31,500\n")
     write_file("feb.csv", "date,inlet\n2027-02-28,95\n")
-    expect run_command("-r jan.csv -r feb.csv", input: with_allowance) == given_twice("--readings")
+    expect run_command("-r jan.csv -r feb.csv", input: logged_inlet) == given_twice("--readings")
   })
 }
 
@@ -952,8 +877,10 @@ test "switching off a term between two minus signs doesn't add the next one" wit
 
     """
   with_tool(() => {
-    expect run_command("", input: "{three_meters}balance south = (link -\n  # works\n  - homes)\n")
-      == CommandResult { exit_code: 1, stderr }
+    expect run_command(
+      "",
+      input: "{meters_with_hidden_loss}balance south = (link -\n  # works\n  - homes)\n",
+    ) == CommandResult { exit_code: 1, stderr }
   })
 }
 
@@ -967,8 +894,10 @@ test "a line may end in a sign above a comment-only line, and the next term take
 
     """
   with_tool(() => {
-    outcome =
-      run_command("", input: "{three_meters}balance south = (link -\n  # works +\n  homes)\n")
+    outcome = run_command(
+      "",
+      input: "{meters_with_hidden_loss}balance south = (link -\n  # works +\n  homes)\n",
+    )
     expect (outcome.exit_code, outcome.stdout) == (0, stdout)
     expect headings(outcome.stderr) == ["<stdin>:2:7: warning: no balance uses the meter `works`"]
   })
@@ -986,7 +915,7 @@ test "other signs in a row are accepted, and so is anything in a comment" with s
 
     """
   with_tool(() => {
-    expect run_command("", input: three_meters + balances) == CommandResult { stdout }
+    expect run_command("", input: meters_with_hidden_loss + balances) == CommandResult { stdout }
   })
 }
 
@@ -998,8 +927,10 @@ test "a `#` in a name doesn't drop the rest of the line" with scenarios {
 
     """
   with_tool(() => {
-    expect run_command("", input: "{three_meters}balance town = works - link#2 - homes\n")
-      == CommandResult { exit_code: 1, stderr }
+    expect run_command(
+      "",
+      input: "{meters_with_hidden_loss}balance town = works - link#2 - homes\n",
+    ) == CommandResult { exit_code: 1, stderr }
   })
 }
 
@@ -1030,8 +961,8 @@ test "a `#` anywhere in a drawn file is a comment that stands apart, or an error
 
 test "a comment may follow the byte-order mark that begins its line" with scenarios {
   with_tool(() => {
-    expect run_command("", input: "\u{feff}# Monday\n{north_and_south}\u{feff}# The end")
-      == CommandResult { stdout: run_command("", input: north_and_south).stdout }
+    expect run_command("", input: "\u{feff}# Monday\n{linked_districts}\u{feff}# The end")
+      == CommandResult { stdout: run_command("", input: linked_districts).stdout }
   })
 }
 
@@ -1039,7 +970,7 @@ test "a comment may follow the byte-order mark that begins its line" with scenar
 
 test "a forgotten meter gets a warning, even if a formula that's forgotten too uses it"
     with scenarios {
-  input = three_meters
+  input = meters_with_hidden_loss
     + "meter brewery = 215 m3 +- 1%\nformula trade = brewery\n"
     + "balance town = (works - link) + (link - homes)\n"
   stdout = """
@@ -1060,7 +991,7 @@ test "a forgotten meter gets a warning, even if a formula that's forgotten too u
   })
 }
 
-const with_bypass = with_allowance + "meter bypass = register m3 +- 2%\n"
+const forgotten_register = logged_inlet + "meter bypass = register m3 +- 2%\n"
 
 test "a forgotten register gets a warning, and still opens the table" with scenarios {
   table = "date,inlet,bypass\n2027-01-01,500,7000\n2027-01-02,95,7010\n"
@@ -1079,16 +1010,16 @@ test "a forgotten register gets a warning, and still opens the table" with scena
 
     """
   with_tool(() => {
-    expect run_with_table(with_bypass, table) == CommandResult { stdout, stderr }
+    expect run_with_table(forgotten_register, table) == CommandResult { stdout, stderr }
   })
 }
 
 test "there's no warning without a report" with scenarios {
   (formulas, last_cell, sum, exit_code) = each(
-    (with_bypass + "balance b = c", "7010", "", 1),
-    (with_bypass, "?", "", 1),
-    (with_bypass, "7010", "-s nowhere", 2),
-    (with_bypass + "balance b = north", "?", "-s north,b", 1),
+    (forgotten_register + "balance b = c", "7010", "", 1),
+    (forgotten_register, "?", "", 1),
+    (forgotten_register, "7010", "-s nowhere", 2),
+    (forgotten_register + "balance b = north", "?", "-s north,b", 1),
   )
   with_tool(() => {
     table = "date,inlet,bypass\n2027-01-01,500,7000\n2027-01-02,95,{last_cell}\n"
@@ -1155,17 +1086,17 @@ test "a drawn file gets just the warnings that are due, in order, and its usual 
 }
 
 test "a meter is used even if it cancels, or is multiplied by 0" with scenarios {
-  input = "{three_meters}formula f = 0 * homes\nbalance b = works + link - link + f"
+  input = "{meters_with_hidden_loss}formula f = 0 * homes\nbalance b = works + link - link + f"
   with_tool(() => { expect run_command("", input: input).stderr == "" })
 }
 
 test "a reader that goes away doesn't keep a warning back" with scenarios {
   with_tool(() => {
-    write_file("day.water", "{four_lines}balance north = works - link")
+    write_file("day.water", "{meters_with_clear_loss}balance north = works - link")
     process = start_command("day.water")
     process.close_output()
     expect process.wait_for_exit(1m) == 141
-    expect process.stderr() == north_loses.stderr.replace("<stdin>", "day.water")
+    expect process.stderr() == clear_loss_report.stderr.replace("<stdin>", "day.water")
   })
 }
 
@@ -1187,14 +1118,14 @@ test "a district that a sum counts twice gets a warning, and the figures are kep
 
     """
   with_tool(() => {
-    expect run_command("--sum {each("town,north", "north,town")}", input: north_and_south)
+    expect run_command("--sum {each("town,north", "north,town")}", input: linked_districts)
       == CommandResult { stdout, stderr }
   })
 }
 
 test "a sum's warnings are for the balances that its members share, and for nothing else"
     with scenarios {
-  input = north_and_south + """
+  input = linked_districts + """
     balance rest = town - north
     formula half = north / 2
     balance upper = half
