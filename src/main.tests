@@ -2,16 +2,14 @@
 import random
 import server/scenarios { CommandResult, run_command, start_command, write_file }
 import ./drawn { File, pick }
-import ./faults { Fault, FaultyFile }
 import ./layout
 import ./tables { Table }
 import ./scenes/files {
-  clear_loss_report, district_with_inlet, linked_districts, linked_districts_for_table,
-  logged_inlet, meters_with_clear_loss, meters_with_hidden_loss, separate_districts,
-  separate_districts_for_table,
+  clear_loss_report, linked_districts, linked_districts_for_table, logged_inlet,
+  meters_with_clear_loss, meters_with_hidden_loss, separate_districts, separate_districts_for_table,
 }
 
-const town: [u8] = embed "../examples/town.water"
+pub const town: [u8] = embed "../examples/town.water"
 
 pub fn with_tool(scene: fn()) {
   scenarios.run(main, autostart: false, files: [("town.water", town.utf8_lossy())], scene)
@@ -30,214 +28,6 @@ pub fn headings(stderr: Str) -> List<Text> { stderr.lines().chunks(3).map(lines 
 // The same, without their places.
 pub fn messages(stderr: Str) -> List<Text> {
   headings(stderr).map(heading => heading.words().list()[1..].join(" "))
-}
-
-test "a loss that neither district shows is found once their shared meter cancels" with scenarios {
-  report = """
-    balance   value  uncertainty  threshold  unit  verdict
-    north     75.00      ± 47.96      95.92  m3    not significant
-    south     60.00      ± 40.57      81.15  m3    not significant
-    town     135.00      ± 27.32      54.64  m3    LOSS
-
-    Flagged for a loss above 2 × its uncertainty: 1 of 3 balances.
-
-    """
-  with_tool(() => {
-    expect run_command("town.water") == CommandResult { stdout: report }
-    expect run_command(each("", "-"), input: town.utf8_lossy()) == CommandResult { stdout: report }
-  })
-}
-
-test "--explain lists the net coefficients, and the meters that cancel" with scenarios {
-  town_explained = """
-
-    town, in m3:
-      meter        coefficient  reading  uncertainty  unit  contribution
-      works                  1     1250         ± 25  m3         ± 25.00
-      north_homes           -1      560        ± 8.4  m3          ± 8.40
-      south_homes           -1      340        ± 6.8  m3          ± 6.80
-      brewery           -0.001   215000       ± 2150  L           ± 2.15
-      canceled: link
-
-    """
-  with_tool(() => {
-    explained = run_command("town.water --explain").stdout
-    expect explained.starts_with(run_command("town.water").stdout + "\nnorth, in m3:\n")
-    expect explained.ends_with(town_explained)
-
-    all_canceled = run_command("-e -t 2", input: "meter a = 9 L ± 1 L\nbalance b = a - a")
-    expect all_canceled.stdout.ends_with("\nb, in L:\n  canceled: a\n")
-  })
-}
-
-test "--explain gives a conversion's coefficient in full, and a third as a fraction"
-    with scenarios {
-  input = """
-    threshold 2
-    meter works = 500 m3 +- 2%
-    meter link = 300 m3 +- 30 m3
-    meter farm = 10000 gal +- 1%
-    meter mill = 2000 ft3 +- 50 ft3
-    meter homes = 40000 impgal +- 2%
-    meter estate = 90 m3 +- 6 m3
-    formula north = works - link - farm as m3 - mill as m3
-    formula south = link - homes as m3 - estate / 3
-    balance town = north + south
-
-    """
-  stdout = """
-    balance   value  uncertainty  threshold  unit  verdict
-    town     193.67      ± 10.93      21.85  m3    LOSS
-
-    Flagged for a loss above 2 × its uncertainty: 1 of 1 balance.
-
-    town, in m3:
-      meter       coefficient  reading  uncertainty  unit    contribution
-      works                 1      500         ± 10  m3           ± 10.00
-      homes       -0.00454609    40000        ± 800  impgal        ± 3.64
-      estate             -1/3       90          ± 6  m3            ± 2.00
-      mill    -0.028316846592     2000         ± 50  ft3           ± 1.42
-      farm    -0.003785411784    10000        ± 100  gal           ± 0.38
-      canceled: link
-
-    """
-  with_tool(() => {
-    expect run_command("--explain", input: input) == CommandResult { stdout }
-  })
-}
-
-test "a loss is flagged just above the threshold, and not at it" with scenarios {
-  with_tool(() => {
-    expect first_row("", district_with_inlet("8.3")) == "north 1.00 ± 0.50 1.00 m3 not significant"
-    expect first_row("", district_with_inlet("8.3000000000000000000001"))
-      == "north 1.00 ± 0.50 1.00 m3 LOSS"
-    expect first_row("-t 1.96", district_with_inlet("8.3")) == "north 1.00 ± 0.50 0.98 m3 LOSS"
-    expect first_row("", district_with_inlet("5.3"))
-      == "north -2.00 ± 0.50 1.00 m3 gain: check the meters"
-  })
-}
-
-test "small and exact balances keep their digits" with scenarios {
-  with_tool(() => {
-    expect first_row("-t 2", "meter a = 30 L ± 2 L\nbalance b = a as ML")
-      == "b 0.0000300 ± 0.0000020 0.0000040 ML LOSS"
-    expect first_row("-t 2", "meter a = 0.001 L ± 0%\nbalance b = a")
-      == "b 0.0010 ± 0.0000 0.0000 L LOSS"
-    expect first_row("-t 2", "meter a = 9 L ± 1 L\nbalance b = a - a")
-      == "b 0.00 ± 0.00 0.00 L not significant"
-  })
-}
-
-test "each row has its own rounding, and a half goes away from zero" with scenarios {
-  input = """
-    threshold 2
-    meter drip = 45 L +- 3 L
-    meter tank = 2.345 m3 +- 0%
-    meter back = -50 m3 +- 2%
-    balance small = drip as ML
-    balance half = tank
-    balance minus_half = -tank
-    balance reverse = 0.1 * back + 0.2 * back - 0.3 * back
-
-    """
-  stdout = """
-    balance         value  uncertainty  threshold  unit  verdict
-    small       0.0000450  ± 0.0000030  0.0000060  ML    LOSS
-    half             2.35       ± 0.00       0.00  m3    LOSS
-    minus_half      -2.35       ± 0.00       0.00  m3    gain: check the meters
-    reverse          0.00       ± 0.00       0.00  m3    not significant
-
-    Flagged for a loss above 2 × its uncertainty: 2 of 4 balances.
-
-    """
-  with_tool(() => {
-    expect run_command("", input: input) == CommandResult { stdout }
-  })
-}
-
-test "the last line's counts have no thousands separator" with scenarios {
-  balances = List.filled_by(1000, at => "balance b{at} = a").join("\n")
-  with_tool(() => {
-    outcome = run_command("-t 2", input: "meter a = 9 L ± 1 L\n{balances}")
-    expect outcome.stdout.ends_with(": 1000 of 1000 balances.\n")
-  })
-}
-
-test "one problem hides every balance, even a sound one" with scenarios {
-  (lines, message) = each(
-    (
-      "meter gap = ? m3 ± 2%",
-      """
-        <stdin>:5:13: error: missing reading for the meter `gap`
-          5 | meter gap = ? m3 ± 2%
-            |             ^
-        """,
-    ),
-    (
-      "formula one = two\nformula two = north - one",
-      """
-        <stdin>:5:15: error: circular definition: one -> two -> one
-          5 | formula one = two
-            |               ^^^
-        """,
-    ),
-    (
-      "balance mixed = north - tap\nmeter tap = 1 L/s ± 1%",
-      """
-        <stdin>:5:23: error: mismatched units: the left side is in m3 and the right side is in L/s; a volume and a flow can't be combined
-          5 | balance mixed = north - tap
-            |                       ^
-        """,
-    ),
-  )
-  with_tool(() => {
-    expect run_command("", input: "{district_with_inlet("9")}\n{lines}\n")
-      == CommandResult { exit_code: 1, stderr: "{message}\n" }
-  })
-}
-
-test "a mistake is refused even if it's multiplied by 0, or cancels" with scenarios {
-  (lines, start) = each(
-    (
-      "balance north = works - link - homes\nformula one = two\nformula two = north - 0 * one\n",
-      "<stdin>:6:15: error: circular definition: one -> two -> one",
-    ),
-    (
-      "meter tap = 5 kL +- 1%\nbalance north = works - link - homes + (tap - tap)\n",
-      "<stdin>:6:38: error: mismatched units",
-    ),
-  )
-  with_tool(() => {
-    outcome = run_command("", input: meters_with_hidden_loss + lines)
-    expect (outcome.exit_code, outcome.stdout) == (1, "")
-    expect headings(outcome.stderr) is [heading] and heading.starts_with(start)
-  })
-}
-
-test "with no threshold, the first balance is blamed" with scenarios {
-  input =
-    meters_with_hidden_loss.replace("threshold 2\n", "") + "balance north = works - link - homes\n"
-  with_tool(() => {
-    outcome = run_command("", input: input)
-    expect (outcome.exit_code, outcome.stdout) == (1, "")
-    expect headings(outcome.stderr) is [heading]
-      and heading.starts_with("<stdin>:4:9: error: no threshold")
-  })
-}
-
-test "a fault anywhere in a drawn file gets one error, at its place, and no balance" (seed: u64)
-    with scenarios {
-  with_tool(() => {
-    var rng = random.new(seed)
-    for fault in Fault.all {
-      file = FaultyFile.draw(edit rng, fault)
-      outcome = run_command(if rng.chance(0.5) { "" } else { "-e -t 2" }, input: file.source)
-      expect (outcome.exit_code, outcome.stdout) == (1, "")
-      expect outcome.stderr.lines() is [heading, _, _]
-        and heading.starts_with(file.error_start)
-        and heading.contains(fault.message)
-    }
-  })
 }
 
 test "a wrong command line exits with 2" with scenarios {
