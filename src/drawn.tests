@@ -282,3 +282,27 @@ pub fn File.write(self, edit rng: Rng) -> Text {
 
   text
 }
+
+// ## Warnings
+
+pub fn counted_twice(name: Str) -> Text {
+  "warning: the sum may count `{name}` twice, since two or more of the named balances include it"
+}
+
+// The first line of each warning for `statements`, which are the file's, with one on each line.
+pub fn File.warnings_due(self, statements: [Text], summed: [Text]) -> List<Text> {
+  var due = List<Text>()
+  for at, statement in statements {
+    [keyword, name, ..] = statement.words().list() else panic("a bad statement")
+    if keyword == "meter" and not @balances().any(balance => @includes(balance, name)) {
+      due.push("<stdin>:{at + 1}:7: warning: no balance uses the meter `{name}`")
+    }
+
+    includers = @balances().filter(each => summed.has(each.name) and @includes(each, name))
+    if keyword == "balance" and includers.size >= 2 {
+      due.push("<stdin>:{at + 1}:9: {counted_twice(name)}")
+    }
+  }
+
+  due
+}
