@@ -70,8 +70,8 @@ pub fn Cursor.read_number(edit self, wanted: Str) -> Ratio {
 pub fn Cursor.read_unit(edit self, wanted: Str) -> Unit {
   var text = @read(:word, wanted)
   span = @last_span()
-  if @peek()?.kind == :slash and @tokens.get(@at + 1) is some(period) and period.kind == :word {
-    text += "/{period.text}"
+  if @peek()?.kind == :slash and @tokens.get(@at + 1) is some(time) and time.kind == :word {
+    text += "/{time.text}"
     @at += 2
   }
 

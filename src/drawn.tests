@@ -47,11 +47,11 @@ pub fn Number.exceeds(self, other: Number) -> Bool { @minus(other).sign() > 0 }
 // ## Units
 
 const volumes: List<Text> = ["L", "kL", "ML", "m3", "ft3", "gal", "impgal"]
-const periods: List<Text> = ["s", "min", "h", "d"]
+const time_units: List<Text> = ["s", "min", "h", "d"]
 
 // In litres, seconds or litres a second. An inch is 0.254 dm.
 fn size_of(unit: Str) -> Number {
-  if unit.cut('/') is (volume, some(period)) { return size_of(volume).over(size_of(period)) }
+  if unit.cut('/') is (volume, some(time)) { return size_of(volume).over(size_of(time)) }
   cubic_inch = number("0.254").squared().times(number("0.254"))
   match unit {
     "L" | "s" => number("1")
@@ -71,7 +71,7 @@ pub fn is_flow(unit: Str) -> Bool { unit.has('/') }
 
 pub fn draw_unit(edit rng: Rng, wants_flow: Bool) -> Text {
   volume = pick(edit rng, volumes)
-  if wants_flow { "{volume}/{pick(edit rng, periods)}" } else { volume }
+  if wants_flow { "{volume}/{pick(edit rng, time_units)}" } else { volume }
 }
 
 pub fn pick<T: Copy>(edit rng: Rng, choices: [T]) -> T {

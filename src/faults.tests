@@ -124,7 +124,7 @@ fn position_of(file: File, name: Str) -> Int {
   file.definitions.find_where(each => each.name == name) else panic("`{name}` isn't defined")
 }
 
-// It often differs only by its volume, or only by its period.
+// It often differs only by its volume, or only by its unit of time.
 fn another_unit(edit rng: Rng, unit: Str) -> Text {
   loop {
     other = draw_unit(edit rng, rng.chance(0.6))

@@ -1,4 +1,4 @@
-// What ends a line of the analyst's file.
+// What ends a line of the formula file or the table.
 import unicode
 import ./problems { Problem, Span }
 

@@ -49,7 +49,7 @@ const unreadable_file: u8 = 2
 const output_lost: u8 = 3
 
 // A byte that isn't UTF-8 is harmless in a comment. Anywhere else, the parser points to it.
-fn read_source(file: cli.FileOrDash?) -> Text {
+fn read_formulas(file: cli.FileOrDash?) -> Text {
   input = io.reader_or_stdin(file?.path())
   line_breaks.normalize(input.read_all().utf8_lossy())
 }
@@ -160,7 +160,7 @@ fn main() -> u8 {
   }
 
   options = cli.read<Options>("waterbalance", reject_repeats: true) catch e { return cli.report(e) }
-  (source, table_source) = (read_source(options.file), read_table(options.readings)) catch e {
+  (source, table_source) = (read_formulas(options.file), read_table(options.readings)) catch e {
     return io.report(unreadable_file, "waterbalance: {e}")
   }
 

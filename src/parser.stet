@@ -161,7 +161,7 @@ fn read_measurement(edit input: Cursor, name: Str, span: Span) -> Body {
     not meter.unit.is_flow()
   }
 
-  source = read_source(edit input) else return :missing_reading(input.next_span())
+  source = read_reading_or_column(edit input) else return :missing_reading(input.next_span())
   unit_span = input.next_span()
   unit = input.read_unit("a unit, such as m3")
   if source is :column(:register, _) and unit.is_flow() {
@@ -189,7 +189,7 @@ spec fn is_written(source: Source, tokens: [Token]) -> Bool {
 
 // Returns none if the reading is missing. `logged` and `register` only mean anything here, so they
 // aren't keywords.
-fn read_source(edit input: Cursor) -> Source? {
+fn read_reading_or_column(edit input: Cursor) -> Source? {
   claim if succeeds and result is some(source) { is_written(source, (old input).rest()) }
 
   first = try input.peek()

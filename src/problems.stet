@@ -1,4 +1,4 @@
-// Mistakes in the analyst's file, and how they're shown.
+// Errors and warnings, each about a place in the formula file or the table, and how they're shown.
 import printf
 import unicode
 
@@ -13,7 +13,7 @@ pub data Problem { span: Span, message: Text }
 // An error stops the report, and a warning comes with it.
 pub type Severity = error | warning
 
-// Why a file has no report, in the order of the file.
+// One file's errors, in its order.
 pub type Problems { pub readonly list: List<Problem> }
 
 pub fn Problems.new(take list: List<Problem>) -> Problems {

@@ -72,7 +72,7 @@ pub fn Table.formulas(self) -> File {
 
 pub fn Table.typed_in(self, period: Int) -> File { @file_with(column => column.readings[period]) }
 
-// Each meter's overall reading and uncertainty, from the ticket's words.
+// Each meter's overall reading and uncertainty, by the rule in README.md.
 pub fn Table.overall(self) -> List<Meter> {
   List.filled_by(@columns.size, at => {
     meter = @file.meters[at]

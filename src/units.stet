@@ -13,26 +13,26 @@ pub table Volume  | symbol: Str | picolitres: Int {
   imperial_gallon | "impgal"    | 4_546_090_000_000
 }
 
-pub table Period | symbol: Str | seconds: Int {
-  second         | "s"         | 1
-  minute         | "min"       | 60
-  hour           | "h"         | 3600
-  day            | "d"         | 86_400
+pub table TimeUnit | symbol: Str | seconds: Int {
+  second           | "s"         | 1
+  minute           | "min"       | 60
+  hour             | "h"         | 3600
+  day              | "d"         | 86_400
 }
 
-pub data Unit { volume: Volume, per: Period? = none }
+pub data Unit { volume: Volume, per: TimeUnit? = none }
 
 pub Unit is Shown {
   fn text(self) -> Text {
-    if @per is some(period) { "{@volume.symbol}/{period.symbol}" } else { "{@volume.symbol}" }
+    if @per is some(time) { "{@volume.symbol}/{time.symbol}" } else { "{@volume.symbol}" }
   }
 }
 
 pub fn Unit.parse(text: Str) -> Unit? {
   (before_slash, after_slash) = text.cut('/')
   volume = try Volume.all.first_where(volume => volume.symbol == before_slash.replace("³", "3"))
-  period_symbol = after_slash else return Unit { volume }
-  Unit { volume, per: try Period.all.first_where(period => period.symbol == period_symbol) }
+  time_symbol = after_slash else return Unit { volume }
+  Unit { volume, per: try TimeUnit.all.first_where(time => time.symbol == time_symbol) }
 }
 
 pub fn Unit.is_flow(self) -> Bool { @per is not none }
@@ -41,10 +41,7 @@ pub fn Unit.is_flow(self) -> Bool { @per is not none }
 pub spec fn Unit.exact_size(self) -> Fraction {
   claim result.top > 0
 
-  Fraction {
-    top: @volume.picolitres,
-    bottom: if @per is some(period) { period.seconds } else { 1 },
-  }
+  Fraction { top: @volume.picolitres, bottom: if @per is some(time) { time.seconds } else { 1 } }
 }
 
 // Returns what to multiply an amount by to have it in `target`, or none if one of the two units is
@@ -72,13 +69,13 @@ fn Unit.size(self) -> Ratio {
   claim result.exact().equals(@exact_size())
 
   volume = Ratio(@volume.picolitres)
-  period = @per else return volume
-  volume.divided_by(Ratio(period.seconds)) else panic("no period is empty")
+  time = @per else return volume
+  volume.divided_by(Ratio(time.seconds)) else panic("no unit of time is zero")
 }
 
 // Says which units there are, for someone who has named another.
 pub fn choices() -> Text {
   volumes = Volume.all.map(volume => volume.symbol).join(", ")
-  periods = Period.all.map(period => "/{period.symbol}").join(", ")
-  "the volumes are {volumes}, and a flow adds one of {periods}"
+  times = TimeUnit.all.map(time => "/{time.symbol}").join(", ")
+  "the volumes are {volumes}, and a flow adds one of {times}"
 }
