@@ -61,7 +61,7 @@ pub fn summary(model: Model) -> Text {
   if model.sum is some(sum) { rows.push(row(model, sum, model.terms(sum), model.typed).0) }
 
   table = unicode.format_table(rows, [:left, :right, :right, :right])
-  "{table}\n{footer(model, losses)}\n"
+  "{table}\n{last_line(model, count_of_losses(model, losses))}\n"
 }
 
 // Whether a row is a true one, but for the period's name after the balance's.
@@ -102,7 +102,8 @@ spec fn lists_balances(rows: [List<Text>], count: Int, model: Model, series: Ser
     and lists_balances(rows[..start], count - 1, model, series)
 }
 
-// The same, with a row for each period and an overall one in place of each row.
+// A table in which each balance, and any sum, has a row for each period and an overall one. It ends
+// with counts of the balances' losses.
 pub fn summary_by_period(model: Model, series: Series) -> Text {
   claim before unicode.format_table(cells, _) {
     if model.sum is some(sum) {
@@ -122,32 +123,27 @@ pub fn summary_by_period(model: Model, series: Series) -> Text {
   ]
   var losses = Losses {}
   for balance in model.balances {
-    rows.append(rows_by_period(model, balance, series, edit losses))
+    (its_rows, its_losses) = rows_by_period(model, balance, series)
+    rows.append(its_rows)
+    losses.by_period += its_losses.by_period
+    losses.overall += its_losses.overall
   }
 
-  if model.sum is some(sum) {
-    var uncounted = Losses {}
-    rows.append(rows_by_period(model, sum, series, edit uncounted))
-  }
+  if model.sum is some(sum) { rows.append(rows_by_period(model, sum, series).0) }
 
   table = unicode.format_table(rows, [:left, :left, :right, :right, :right])
   by_period = "{losses.by_period} of {model.balances.size * series.periods.size} by period"
   overall = "{losses.overall} of {model.balances.size} overall"
-  "{table}\n{flagged(model, "{by_period}, {overall}")}\n"
+  "{table}\n{last_line(model, "{by_period}, {overall}")}\n"
 }
 
 data Losses { by_period: Int = 0, overall: Int = 0 }
 
-fn rows_by_period(
-  model: Model,
-  balance: Balance,
-  series: Series,
-  edit losses: Losses,
-) -> List<List<Text>> {
-  claim are_rows_of(result, model, balance, series) and result.size == series.periods.size + 1
+fn rows_by_period(model: Model, balance: Balance, series: Series) -> (List<List<Text>>, Losses) {
+  claim are_rows_of(result.0, model, balance, series) and result.0.size == series.periods.size + 1
 
   terms = model.terms(balance)
-  var rows = List<List<Text>>()
+  var rows = List<List<Text>>(), losses = Losses {}
   for done, period in series.periods {
     invariant rows.size == done and every at in 0..done {
       is_true_in(rows[at], "{series.periods[at].date}", model, balance, series.periods[at].measured)
@@ -162,7 +158,7 @@ fn rows_by_period(
   (cells, verdict) = row(model, balance, terms, series.overall(unit))
   if verdict == :loss { losses.overall += 1 }
   rows.push(with_period(cells, if unit.is_flow() { "mean" } else { "total" }))
-  rows
+  (rows, losses)
 }
 
 fn with_period(take cells: List<Text>, period: Str) -> List<Text> {
@@ -198,15 +194,16 @@ fn figures(estimate: Estimate, multiple: Ratio) -> (Text, Text, Text) {
   )
 }
 
-fn footer(model: Model, losses: Int) -> Text {
+// As in "1 of 3 balances".
+fn count_of_losses(model: Model, losses: Int) -> Text {
   proved require losses
     == model.balances.count(each => model.true_verdict(each, model.typed) == :loss)
 
   noun = if model.balances.size == 1 { "balance" } else { "balances" }
-  flagged(model, "{losses} of {model.balances.size} {noun}")
+  "{losses} of {model.balances.size} {noun}"
 }
 
-fn flagged(model: Model, count: Str) -> Text {
+fn last_line(model: Model, count: Str) -> Text {
   "Flagged for a loss above {decimals.exact(model.multiple)} × its uncertainty: {count}."
 }
 
