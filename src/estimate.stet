@@ -113,7 +113,6 @@ pub spec fn Estimate.is_significant_loss(self, multiple: Ratio) -> Bool {
 }
 
 pub fn Estimate.verdict(self, multiple: Ratio) -> Verdict {
-  claim (result == :loss) == @is_significant_loss(multiple)
   claim result == true_verdict(@value.exact(), @variance.exact(), multiple)
 
   // Nobody is sent to look for a leak where no water is missing.

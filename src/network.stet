@@ -88,10 +88,7 @@ pub spec fn Network.reduces_to(self, root: NodeId, terms: Map<NodeId, Term>) -> 
 pub fn Network.reduce(self, root: NodeId) -> Map<NodeId, Term> {
   require root < @nodes.size
 
-  claim every id, term in result { id < @nodes.size and @nodes[id] == :meter(term.meter) }
-  claim every meter: NodeId {
-    listed_coefficient(result, meter).equals(@coefficient(root, meter))
-  }
+  claim @reduces_to(root, result)
 
   var terms = Map<NodeId, Term>(), pending: Weights = SortedMap.new()
   spec empty = pending
