@@ -2,7 +2,7 @@
 import scan
 import unicode
 import ./line_breaks
-import ./problems { Span }
+import ./problems { Span, start_of_file }
 
 pub type Keyword = meter | formula | balance | threshold
 
@@ -29,21 +29,12 @@ pub data Token { kind: Kind, text: Str, span: Span }
 const number_bytes = ascii_set("0123456789.")
 
 pub fn tokenize(source: Str) -> List<Token> {
-  var input = scan.new(source), tokens = List<Token>(), line = 1, column = 1
+  var input = scan.new(source), tokens = List<Token>(), span = start_of_file
   while not input.is_at_end() {
     start = input.offset()
-    found = read_token(edit input)
-    text = source[start..input.offset()]
-    if found is some(kind) {
-      tokens.push(Token { kind, text, span: Span { start, end: input.offset(), line, column } })
-    }
-
-    if text == "\n" {
-      line += 1
-      column = 1
-    } else {
-      column += text.char_count()
-    }
+    kind = read_token(edit input) else continue
+    span = span.later(source, start, input.offset())
+    tokens.push(Token { kind, text: input.text_since(start), span })
   }
 
   tokens

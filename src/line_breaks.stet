@@ -1,6 +1,6 @@
 // What ends a line of the formula file or the table.
 import unicode
-import ./problems { Problem, Span }
+import ./problems { Problem, start_of_file }
 
 pub const byte_order_mark = "\u{feff}"
 pub const unclear_breaks: [Char; 5] = ['\u{b}', '\u{c}', '\u{85}', '\u{2028}', '\u{2029}']
@@ -24,25 +24,18 @@ pub fn normalize(take saved: Text) -> Text {
 // Returns a problem for each character that only some editors show as a line break, in the file's
 // order. Whichever way we read one, somebody would see other terms than we do.
 pub fn unclear(source: Str) -> List<Problem> {
-  // Searching is much quicker than counting lines and columns.
+  // Searching is much quicker than looking at each character.
   if not unclear_breaks.any(c => source.contains("{c}")) { return [] }
 
-  var found = List<Problem>(), line = 1, column = 1
+  var found = List<Problem>(), span = start_of_file
   for (start, c) in unicode.char_indices(source) {
-    if unclear_breaks.has(c) {
-      found.push(Problem {
-        span: Span { start, end: start + c.utf8_size(), line, column },
-        message: "U+{Int(c).hex(4).upper_ascii()} isn't allowed, since only some editors show it as a "
-          + "line break; delete it, or use an ordinary line break",
-      })
-    }
-
-    if c == '\n' {
-      line += 1
-      column = 1
-    } else {
-      column += 1
-    }
+    if not unclear_breaks.has(c) { continue }
+    span = span.later(source, start, start + c.utf8_size())
+    found.push(Problem {
+      span,
+      message: "U+{Int(c).hex(4).upper_ascii()} isn't allowed, since only some editors show it as a "
+        + "line break; delete it, or use an ordinary line break",
+    })
   }
 
   found
