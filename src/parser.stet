@@ -1,14 +1,13 @@
-// Parses a file's statements. Each begins with a keyword at the start of a line, and runs on until
-// the next one, so a long formula needs no continuation marks. A gap, which is a blank or
-// comment-only line, ends it too, unless a parenthesis is open.
+// Reads a file's statements, and decides which errors each one gets.
 import ./cursor { Cursor }
 import ./expression
 import ./fraction { whole }
-import ./lexer { Keyword, Token }
+import ./lexer { Token }
 import ./line_breaks
 import ./meters { ColumnKind, Meter, Source, Tolerance }
 import ./problems { Problem, Problems, Span }
 import ./ratio { Ratio, decimal_value }
+import ./statements { Statement }
 import ./syntax { Body, Definition, Formula, Script, Threshold }
 import ./units { Unit }
 
@@ -16,33 +15,18 @@ const new_statement = "a new statement on a line of its own"
 const keyword_rule = "a statement begins with `meter`, `formula`, `balance` or `threshold`"
 const gap_rule = "a formula can run past a blank or comment-only line only inside parentheses"
 
-// Fails with every unclear line break and stray `#`, and the first problem in each statement that
-// has one.
+// Fails with an error for each unclear line break and each stray `#`, wherever they are, and one
+// for each statement's first mistake, unless that's such a `#`.
 pub fn parse(source: Str) -> Script {
   tokens = lexer.tokenize(source)
   unclear = line_breaks.unclear(source)
-  var script = Script {}, found = unclear + stray_hashes(tokens), start = 0
-  while start < tokens.size {
-    statement = first_statement(tokens[start..])
-    is_first = start == 0
-    start += statement.size
-    :keyword(keyword) = statement[0].kind else {
-      message = if is_first { Text(keyword_rule) } else { "{keyword_rule}; {gap_rule}" }
-      found.push(Problem { span: statement[0].span, message })
-      continue
-    }
-
-    // We can't tell how the analyst sees such a statement, so it isn't blamed for anything more.
-    if shares_a_line(statement, unclear) { continue }
-    is_cut_off = start < tokens.size and tokens[start].kind is not :keyword(_)
-    read_statement(keyword, statement, is_cut_off, edit script) catch problem {
-      found.push(problem)
+  var script = Script {}, found = unclear + stray_hashes(tokens)
+  for statement in statements.split(tokens, unclear) {
+    read_statement(statement, edit script) catch mistake {
+      if not is_stray_hash(statement, mistake.span) { found.push(mistake) }
     }
   }
 
-  // A statement that gets as far as a stray `#` fails there, which would say the same thing twice.
-  found.sort_by(problem => problem.span.start)
-  found.dedup_by(problem => problem.span.start)
   if not found.is_empty() { fail Problems(found) }
   script
 }
@@ -54,60 +38,39 @@ fn stray_hashes(tokens: [Token]) -> List<Problem> {
     .map(token => Problem { span: token.span, message })
 }
 
-// The problems are in the file's order.
-fn shares_a_line(statement: [Token], problems: [Problem]) -> Bool {
-  above = problems.partition_point(problem => problem.span.line < statement[0].span.line)
-  problems.get(above) is some(next) and next.span.line <= statement[statement.size - 1].span.line
+fn is_stray_hash(statement: Statement, span: Span) -> Bool {
+  statement.tokens.any(token => token.kind == :stray_hash and token.span == span)
 }
 
-// A `)` that has nothing to close doesn't count against a later `(`.
-spec fn open_parentheses(tokens: [Token]) -> Int {
-  last = tokens.last() else return 0
-  earlier = open_parentheses(tokens[..tokens.size - 1])
-  match last.kind {
-    :open => earlier + 1
-    :close if earlier > 0 => earlier - 1
-    else => earlier
-  }
-}
+// Adds the statement to `script`, or fails with its first mistake.
+fn read_statement(statement: Statement, edit script: Script) {
+  :keyword(keyword) = statement.tokens[0].kind else fail no_keyword(statement)
 
-spec fn has_gaps_only_in_parentheses(tokens: [Token]) -> Bool {
-  every at in 1..tokens.size {
-    tokens[at].span.line <= tokens[at - 1].span.line + 1 or open_parentheses(tokens[..at]) > 0
-  }
-}
+  // We can't tell how the analyst sees such a statement, so it isn't blamed for anything more.
+  if statement.has_unclear_break { return }
 
-fn first_statement(tokens: [Token]) -> [Token] {
-  require not tokens.is_empty()
-  claim has_gaps_only_in_parentheses(result)
-
-  var depth = 0
-  for at in 1..tokens.size {
-    previous = tokens[at - 1]
-    if previous.kind == :open { depth += 1 }
-    if previous.kind == :close and depth > 0 { depth -= 1 }
-
-    // Only a gap has no tokens, so there's one wherever the tokens skip a line.
-    lines_down = tokens[at].span.line - previous.span.line
-    if lines_down > 1 and depth == 0 { return tokens[..at] }
-    if lines_down > 0 and tokens[at].kind is :keyword(_) { return tokens[..at] }
-  }
-
-  tokens
-}
-
-// A statement `is_cut_off` if a gap ends it, and what follows isn't a new statement.
-fn read_statement(keyword: Keyword, tokens: [Token], is_cut_off: Bool, edit script: Script) {
-  // Outside parentheses, nothing after a gap is ever read as part of the statement above it.
-  proved require has_gaps_only_in_parentheses(tokens)
-
-  var input = Cursor(tokens)
+  var input = Cursor(statement.tokens)
   match keyword {
-    :meter => script.definitions.push(read_meter(edit input, is_cut_off))
+    :meter => {
+      meter = read_meter(edit input)
+
+      // The checker won't get to report this missing reading, since what follows the gap is an
+      // error.
+      if statement.is_cut_off and input.peek() is none and meter.body is :missing_reading(span) {
+        fail syntax.missing_reading(meter.name, span)
+      }
+
+      script.definitions.push(meter)
+    }
     :formula => script.definitions.push(read_formula(edit input, is_balance: false))
     :balance => script.definitions.push(read_formula(edit input, is_balance: true))
     :threshold => script.thresholds.push(read_threshold(edit input))
   }
+}
+
+fn no_keyword(statement: Statement) -> Problem {
+  message = if statement.is_first { Text(keyword_rule) } else { "{keyword_rule}; {gap_rule}" }
+  Problem { span: statement.tokens[0].span, message }
 }
 
 // threshold 2
@@ -137,13 +100,10 @@ fn read_formula(edit input: Cursor, is_balance: Bool) -> Definition {
 
 // meter inlet = 1250 m3 ± 2%
 // meter works = register m3 ± 2%
-fn read_meter(edit input: Cursor, is_cut_off: Bool) -> Definition {
+fn read_meter(edit input: Cursor) -> Definition {
   name = input.read_name("a name")
   span = input.last_span()
   if input.peek() is not none { _ = input.read(:equals, "`=`") }
-
-  // The checker won't get to report this missing reading, since what follows the gap is an error.
-  if is_cut_off and input.peek() is none { fail syntax.missing_reading(name, input.next_span()) }
   Definition { name, span, body: read_measurement(edit input, name, span) }
 }
 

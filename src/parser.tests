@@ -78,6 +78,10 @@ test "a statement that a gap leaves unfinished gets its own error too" {
     and second == stray("3:1")
 }
 
+test "a meter that goes on to say `?` isn't cut off from its reading" {
+  expect refusals("meter a = ?\n\nm3 ± 1%") == [stray("3:1")]
+}
+
 test "only a parenthesis that's open in the same statement carries it past a gap" {
   expect refusals("balance a = (b) # (\n\n- c") == [stray("3:1")]
   expect refusals("balance a = (b\n\nbalance c = d\n\n- e")
@@ -101,6 +105,12 @@ test "every unclear line break is reported, beside the mistakes of other stateme
 test "an unclear line break is reported even if it makes a keyword out of a name" {
   expect refusals("balance a = b -\n meter\u{c}s") is [_, error]
     and error.starts_with("2:7: U+000C")
+}
+
+test "an unclear line break doesn't excuse a missing keyword" {
+  expect refusals("metre a \u{c}") is [first, second]
+    and first == "1:1: {keyword_rule}"
+    and second.starts_with("1:9: U+000C")
 }
 
 test "each stray `#` gets one error, wherever its statement stops being read" {
