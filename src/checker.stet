@@ -21,6 +21,8 @@ pub data Balance { name: Text, span: Span, quantity: Quantity }
 // Only `check` makes one, so a file that has a problem can't be reported on.
 pub type Model {
   pub readonly definitions: List<Definition>,
+  // for each definition, the positions of those that it mentions
+  pub readonly uses: List<List<Size>>,
   pub readonly network: Network,
   known: ProofOnly<Known>,
   pub readonly typed: Measurements,
@@ -28,7 +30,7 @@ pub type Model {
   pub readonly sum: Balance? = none,  // the one that `--sum` asks for, which isn't among `balances`
   pub readonly multiple: Ratio,
 }
-  claim have_distinct_names(@definitions)
+  claim have_distinct_names(@definitions) and names.are_uses(@definitions, @uses)
   claim has_typed_readings(@network.nodes, @typed)
   claim every balance in @balances { balance.quantity.node < @network.nodes.size }
 
@@ -214,7 +216,8 @@ pub fn check(source: Str, take chosen_multiple: Ratio? = none, has_table: Bool =
 
   script = parser.parse(source)
   var found = missing_readings(script.definitions, has_table), network = Network()
-  known = build_all(script.definitions, edit network, edit found)
+  links = names.link(script.definitions, edit found)
+  known = build_all(script.definitions, links.order, edit network, edit found)
   declared = declared_multiple(script, edit found)
   multiple = chosen_multiple else declared
   balances = script.definitions.filter(Definition.is_balance)
@@ -237,6 +240,7 @@ pub fn check(source: Str, take chosen_multiple: Ratio? = none, has_table: Bool =
   typed = measure_typed(network.nodes)
   Model {
     definitions: script.definitions,
+    uses: links.uses,
     network,
     known: proof_only(known),
     typed,
@@ -280,16 +284,19 @@ fn missing_readings(definitions: [Definition], has_table: Bool) -> List<Problem>
 }
 
 // Returns what each name stands for, apart from those that have a problem or depend on one.
-fn build_all(definitions: [Definition], edit network: Network, edit found: List<Problem>) -> Known {
+fn build_all(
+  definitions: [Definition],
+  order: [Int],
+  edit network: Network,
+  edit found: List<Problem>,
+) -> Known {
   claim (old found).is_prefix_of(found)
   claim every quantities.build failed mistake { found.has(mistake) }
   claim result.size <= count_known(definitions, result) and are_in(result, network)
-  claim if found.is_empty() {
-    have_distinct_names(definitions) and is_sound_so_far(definitions, network, result)
-  }
+  claim if have_distinct_names(definitions) { is_sound_so_far(definitions, network, result) }
 
   var known: Known = Map()
-  for position in names.dependency_order(definitions, edit found) {
+  for position in order {
     // Each name so far means what its definition says, and came after all that it uses.
     invariant if have_distinct_names(definitions) { is_sound_so_far(definitions, network, known) }
 

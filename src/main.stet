@@ -69,7 +69,7 @@ fn print_warnings(model: checker.Model, summed: [Text], file_name: Str, source: 
       and text == next.describe(file_name, source, :warning)
   }
 
-  for warning in usage.warnings(model.definitions, summed) {
+  for warning in usage.warnings(model.definitions, model.uses, summed) {
     io.print_error(warning.describe(file_name, source, :warning))
   }
 }

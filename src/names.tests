@@ -4,7 +4,7 @@ import ./parser
 fn ordered(lines: [Str]) -> (List<Text>, List<Text>) {
   definitions = parser.parse(lines.join("\n")).definitions
   var found = List<Problem>()
-  order = dependency_order(definitions, edit found)
+  order = link(definitions, edit found).order
   (order.map(position => definitions[position].name), problems.in_brief(found))
 }
 

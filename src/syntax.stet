@@ -14,6 +14,11 @@ pub data Definition { name: Text, span: Span, body: Body }
 
 pub fn Definition.is_balance(self) -> Bool { @body is :formula(formula) and formula.is_balance }
 
+pub fn Definition.first_mention(self, name: Str) -> Span? {
+  :formula(formula) = @body else return none
+  formula.steps.first_where(step => step.action is :name(used) and used == name)?.span
+}
+
 pub type Body =
   | meter(Meter)
   | missing_reading(Span)  // a meter, with the place where its reading should be

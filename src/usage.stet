@@ -1,7 +1,8 @@
 // Follows the names in a sound file's formulas, to warn of what's likely a slip. Only names count,
 // and not coefficients, so a meter that cancels or is multiplied by 0 is still used.
+import ./names { are_in_range, are_uses }
 import ./problems { Problem }
-import ./syntax { Definition, have_distinct_names }
+import ./syntax { Definition }
 
 part proofs/usage
 
@@ -58,11 +59,10 @@ pub spec fn due(definitions: [Definition], summed: [Text], count: Int) -> [Probl
 
 // Returns a warning for each meter that no balance uses, and for each balance that two or more of
 // those in `summed` include, in the file's order.
-pub fn warnings(definitions: [Definition], summed: [Text]) -> List<Problem> {
-  proved require have_distinct_names(definitions)
+pub fn warnings(definitions: [Definition], uses: [List<Size>], summed: [Text]) -> List<Problem> {
+  proved require are_uses(definitions, uses)
   claim result == due(definitions, summed, definitions.size)
 
-  uses = direct_uses(definitions)
   named = Set.of(summed)
   balances = positions_where(definitions, each => each.is_balance())
   members = positions_where(definitions, each => named.has(each.name))
@@ -113,41 +113,6 @@ fn positions_where(
   }
 
   positions
-}
-
-// For each definition, the positions of those that it mentions.
-fn direct_uses(definitions: [Definition]) -> List<List<Size>> {
-  proved require have_distinct_names(definitions)
-  claim are_uses(definitions, result)
-
-  var positions = Map<Text, Size>()
-  for at, definition in definitions {
-    invariant every name, position in positions {
-      position < at and definitions[position].name == name
-    }
-
-    positions[definition.name] = at
-  }
-
-  definitions.map(definition => positions_used(definition, positions))
-}
-
-fn positions_used(definition: Definition, positions: Map<Text, Size>) -> List<Size> {
-  claim every name: Text {
-    if definition.mentions(name) { positions.get(name) is some(at) and result.has(at) }
-  }
-
-  claim every at in result {
-    any name, position in positions { position == at and definition.mentions(name) }
-  }
-
-  :formula(formula) = definition.body else return []
-  var used = List<Size>()
-  for step in formula.steps {
-    if step.action is :name(name) { used.push(positions[name]) }
-  }
-
-  used
 }
 
 // Two roots include a definition if the first that does isn't also the last. Following each root by

@@ -2,20 +2,6 @@
 // names. All that it finds has a path to it, and it leaves no way out of what it has found.
 part of usage
 
-spec fn are_in_range(uses: [List<Size>]) -> Bool {
-  every used in uses {
-    every at in used { at < uses.size }
-  }
-}
-
-spec fn are_uses(definitions: [Definition], uses: [List<Size>]) -> Bool {
-  uses.size == definitions.size and are_in_range(uses) and every user in 0..uses.size {
-    every used in 0..uses.size {
-      uses[user].has(used) == definitions[user].mentions(definitions[used].name)
-    }
-  }
-}
-
 spec fn has_path(uses: [List<Size>], user: Int, used: Int, steps: Int) -> Bool {
   decreases steps
 
