@@ -8,6 +8,7 @@ import ./decimals
 import ./group
 import ./line_breaks
 import ./periods
+import ./problems { InputFile }
 import ./ratio { Ratio }
 import ./report
 import ./series { Series }
@@ -49,28 +50,36 @@ const unreadable_file: u8 = 2
 const output_lost: u8 = 3
 
 // A byte that isn't UTF-8 is harmless in a comment. Anywhere else, the parser points to it.
-fn read_formulas(file: cli.FileOrDash?) -> Text {
-  input = io.reader_or_stdin(file?.path())
-  line_breaks.normalize(input.read_all().utf8_lossy())
+fn decode(name: Str, bytes: [u8]) -> InputFile {
+  InputFile { name, text: line_breaks.normalize(bytes.utf8_lossy()) }
 }
 
-fn read_table(file: cli.File?) -> Text? {
+fn read_formulas(file: cli.FileOrDash?) -> InputFile {
+  input = io.reader_or_stdin(file?.path())
+  decode(file?.file()?.text() else "<stdin>", input.read_all())
+}
+
+fn read_table(file: cli.File?) -> InputFile? {
   claim if succeeds { (result is none) == (file is none) }
 
-  line_breaks.normalize(io.read((try file).path()).utf8_lossy())
+  given = try file
+  decode(given.text(), io.read(given.path()))
 }
 
-fn print_warnings(model: checker.Model, summed: [Text], file_name: Str, source: Str) {
+fn print_errors(messages: [Text]) {
+  for message in messages { io.print_error(message) }
+}
+
+fn print_warnings(model: checker.Model, summed: [Text], formulas: InputFile) {
   // Each warning that's due is printed once, in the file's order, and nothing else is.
   spec due = usage.due(model.definitions, summed, model.definitions.size)
   claim io.print_error.calls.size == due.size
   claim before io.print_error(text) {
-    due.get(io.print_error.calls.size) is some(next)
-      and text == next.describe(file_name, source, :warning)
+    due.get(io.print_error.calls.size) is some(next) and text == next.describe(formulas, :warning)
   }
 
   for warning in usage.warnings(model.definitions, model.uses, summed) {
-    io.print_error(warning.describe(file_name, source, :warning))
+    io.print_error(warning.describe(formulas, :warning))
   }
 }
 
@@ -105,11 +114,11 @@ fn print_report(model: checker.Model, series: Series?, should_explain: Bool) {
   })
 }
 
-fn describe(refusal: group.Refusal, file_name: Str, source: Str) -> List<Text> {
+fn describe(refusal: group.Refusal, formulas: InputFile) -> List<Text> {
   match refusal {
     :wrong_names(messages) =>
       messages.map(message => "waterbalance: --sum: {printf.replace_control_chars(message)}")
-    :mismatch(problem) => [problem.describe(file_name, source)]
+    :mismatch(problem) => [problem.describe(formulas)]
   }
 }
 
@@ -135,11 +144,11 @@ fn main() -> u8 {
   // A report comes after its file's warnings, and they only come with a report.
   claim before print_report(model, _, _) {
     print_warnings.calls.size == 1
-      and last print_warnings(warned, _, _, _) returned _
+      and last print_warnings(warned, _, _) returned _
       and warned.definitions == model.definitions
   }
 
-  claim after print_warnings(_, _, _, _) returned _ { print_report called }
+  claim after print_warnings(_, _, _) returned _ { print_report called }
 
   // Whatever the warnings are, a report that's written in full exits with 0.
   claim every print_report returned _ { result == 0 }
@@ -160,14 +169,16 @@ fn main() -> u8 {
   }
 
   options = cli.read<Options>("waterbalance", reject_repeats: true) catch e { return cli.report(e) }
-  (source, table_source) = (read_formulas(options.file), read_table(options.readings)) catch e {
+  (formulas, table) = (read_formulas(options.file), read_table(options.readings)) catch e {
     return io.report(unreadable_file, "waterbalance: {e}")
   }
 
-  file_name = options.file?.file()?.text() else "<stdin>"
-  has_table = table_source is not none
-  var model = checker.check(source, options.threshold?.ratio, has_table) catch problems {
-    for problem in problems.list { io.print_error(problem.describe(file_name, source)) }
+  var model = checker.check(
+    formulas.text,
+    options.threshold?.ratio,
+    has_table: table is not none,
+  ) catch problems {
+    print_errors(problems.describe(formulas))
     return invalid_file
   }
 
@@ -175,7 +186,7 @@ fn main() -> u8 {
   if options.sum is some(listed) {
     summed = group.split(listed)
     members = group.members(summed, model.balances) catch refusal {
-      for message in describe(refusal, file_name, source) { io.print_error(message) }
+      print_errors(describe(refusal, formulas))
       return wrong_command_line
     }
 
@@ -183,18 +194,16 @@ fn main() -> u8 {
   }
 
   var series: Series? = none
-  if options.readings is some(file) and table_source is some(table) {
-    series = Series(periods.check(table, model.network.nodes)) catch refusal {
-      messages = refusal.in_formulas.list.map(problem => problem.describe(file_name, source))
-        + refusal.in_table.list.map(problem => problem.describe(file.text(), table))
-      for message in messages { io.print_error(message) }
+  if table is some(file) {
+    series = Series(periods.check(file.text, model.network.nodes)) catch refusal {
+      print_errors(refusal.in_formulas.describe(formulas) + refusal.in_table.describe(file))
       return invalid_file
     }
   }
 
   // The warnings come first, since a reader that leaves partway through the report ends the
   // program.
-  print_warnings(model, summed, file_name, source)
+  print_warnings(model, summed, formulas)
   print_report(model, series, options.explain) catch e {
     return io.report(output_lost, "waterbalance: the report is incomplete: {e}")
   }

@@ -2,6 +2,9 @@
 import printf
 import unicode
 
+// The formula file or the table. `text` is from `line_breaks.normalize`.
+pub data InputFile { name: Text, text: Text }
+
 // A piece of one line. `start` and `end` are byte offsets in the file. `line` and `column` count
 // from 1, and `column` counts characters.
 pub data Span { start: Size, end: Size, line: Int, column: Int } where start <= end
@@ -37,19 +40,23 @@ pub fn Problems.new(take list: List<Problem>) -> Problems {
   Problems { list }
 }
 
+pub fn Problems.describe(self, file: InputFile) -> List<Text> {
+  @list.map(problem => problem.describe(file))
+}
+
 // A generated file may have one enormous line, so an excerpt has only this much on each side.
 const context_bytes = 100
 
-// Says where the problem is and what it is, and then underlines it in its line of `source`.
-pub fn Problem.describe(self, file_name: Str, source: Str, severity: Severity = :error) -> Text {
-  before = printable(line_before(source[..@span.start]))
-  marked = printable(source[@span.start..@span.end])
-  after = printable(line_after(source[@span.end..]))
+// Says where the problem is and what it is, and then underlines it in its line of the file.
+pub fn Problem.describe(self, file: InputFile, severity: Severity = :error) -> Text {
+  before = printable(line_before(file.text[..@span.start]))
+  marked = printable(file.text[@span.start..@span.end])
+  after = printable(line_after(file.text[@span.end..]))
   margin = " ".repeat("{@span.line}".size)
   indent = " ".repeat(unicode.display_width(before))
   underline = "^".repeat(max(unicode.display_width(marked), 1))
   """
-    {printable(file_name)}:{@span.line}:{@span.column}: {severity.name}: {printable(@message)}
+    {printable(file.name)}:{@span.line}:{@span.column}: {severity.name}: {printable(@message)}
       {@span.line} | {before}{marked}{after}
       {margin} | {indent}{underline}
     """

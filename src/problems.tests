@@ -7,7 +7,8 @@ pub fn in_brief(found: [Problem]) -> List<Text> {
 fn describe_x(source: Str) -> List<Text> {
   start = source.find('x') else panic("there's no x")
   span = Span { start, end: start + 1, line: 12, column: 5 }
-  Problem { span, message: "oops" }.describe("day.water", source).lines().map(line => Text(line))
+  file = InputFile { name: "day.water", text: source }
+  Problem { span, message: "oops" }.describe(file).lines().map(line => Text(line))
 }
 
 test "a problem is underlined in its own line" {
