@@ -1,6 +1,6 @@
 // Turns a file into a model that can be reported on, or else finds what's wrong with it.
 import ./estimate { Estimate, Verdict }
-import ./fraction { Fraction, total }
+import ./fraction { Fraction }
 import ./meaning { Scope }
 import ./names
 import ./network { Measurements, Network, Node, NodeId, Term }
@@ -15,8 +15,7 @@ part proofs/checker
 // What each name stands for.
 type Known = Map<Text, Quantity>
 
-// `span` is the name's.
-pub data Balance { name: Text, span: Span, quantity: Quantity }
+pub data Balance { name: Text, quantity: Quantity }
 
 // Only `check` makes one, so a file that has a problem can't be reported on.
 pub type Model {
@@ -27,72 +26,19 @@ pub type Model {
   known: ProofOnly<Known>,
   pub readonly typed: Measurements,
   pub readonly balances: List<Balance>,
-  pub readonly sum: Balance? = none,  // the one that `--sum` asks for, which isn't among `balances`
   pub readonly multiple: Ratio,
 }
   claim have_distinct_names(@definitions) and names.are_uses(@definitions, @uses)
   claim has_typed_readings(@network.nodes, @typed)
   claim every balance in @balances { balance.quantity.node < @network.nodes.size }
 
-// Adds up some of the balances as a formula would, so that the meters they share cancel.
-// The sum has no place in the file, so it takes its first member's.
-pub fn Model.set_sum(edit self, members: [Balance]) {
-  proved require members.size > 0 and every member in members {
-    member.quantity.node < @network.nodes.size and member.quantity.unit == members[0].quantity.unit
-  }
+// Adds a formula that the file doesn't have, for the sum of two nodes, and returns its node.
+pub fn Model.add_formula(edit self, left: NodeId, right: NodeId) -> NodeId {
+  proved require left < @network.nodes.size and right < @network.nodes.size
+  claim @network.only_adds_formulas(old @network)
+    and @network.nodes.get(result) == :sum(left, right)
 
-  // The sum has its members' unit, and each meter's net coefficient is the total of theirs.
-  claim @sum is some(sum)
-    and sum.name == "(sum)"
-    and (every member in members { member.quantity.unit == sum.quantity.unit })
-    and is_total(@network, sum.quantity.node, old @network, members)
-
-  // Asking for a sum changes no balance's figures or verdict, whatever the meters read.
-  claim @balances == old @balances and @typed == old @typed and @multiple == old @multiple
-  claim every balance in @balances {
-    every measured: Measurements {
-      @true_value(balance, measured) == (old self).true_value(balance, measured)
-        and @true_variance(balance, measured) == (old self).true_variance(balance, measured)
-        and @true_verdict(balance, measured) == (old self).true_verdict(balance, measured)
-    }
-  } by {
-    estimate.adding_formulas(old @network, @network, measured, balance.quantity.node)
-  }
-
-  first = members[0]
-  node = add_up(edit @network, members)
-  @sum = Balance { name: "(sum)", span: first.span, quantity: Quantity { ..first.quantity, node } }
-}
-
-// Whether each meter counts as often at `root` as it does in all of `earlier`'s `members` together.
-spec fn is_total(network: Network, root: NodeId, earlier: Network, members: [Balance]) -> Bool {
-  every meter: NodeId {
-    network.coefficient(root, meter).equals(total(coefficients(earlier, members, meter)))
-  }
-}
-
-spec fn coefficients(network: Network, members: [Balance], meter: NodeId) -> [Fraction] {
-  members.map(member => network.coefficient(member.quantity.node, meter))
-}
-
-fn add_up(edit network: Network, members: [Balance]) -> NodeId {
-  proved require members.size > 0
-    and every member in members { member.quantity.node < network.nodes.size }
-  claim network.only_adds_formulas(old network) and is_total(network, result, old network, members)
-
-  spec start = network
-  var node = members[0].quantity.node
-  for at in 1..members.size {
-    // `node` is the total of the members so far.
-    invariant is_total(network, node, start, members[..at])
-
-    spec before = network
-    spec so_far = node
-    node = network.add(:sum(node, members[at].quantity.node))
-    proof adding_a_member(start, members[..at + 1], before, so_far, network, node)
-  }
-
-  node
+  @network.add(:sum(left, right))
 }
 
 // One term for each meter that the balance mentions, in no particular order.
@@ -201,8 +147,6 @@ pub fn check(source: Str, take chosen_multiple: Ratio? = none, has_table: Bool =
     result.definitions == script.definitions
   }
 
-  claim if succeeds { result.sum is none }
-
   // No file is refused without a reason.
   claim if fails problems { not problems.list.is_empty() }
 
@@ -246,7 +190,6 @@ pub fn check(source: Str, take chosen_multiple: Ratio? = none, has_table: Bool =
     typed,
     balances: balances.map(balance => Balance {
       name: balance.name,
-      span: balance.span,
       quantity: known[balance.name],
     }),
     multiple: multiple else panic("a missing threshold is a problem"),

@@ -13,7 +13,7 @@ const file = """
 // Returns the members' names, or else the errors.
 fn chosen(listed: Str) -> List<Text> {
   model = checker.check(file)
-  found = members(split(listed), model.balances) catch refusal {
+  found = find_members(split(listed), model) catch refusal {
     return match refusal {
       :wrong_names(messages) => messages
       :mismatch(problem) => problems.in_brief([problem])

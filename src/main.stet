@@ -5,7 +5,7 @@ import io
 import printf
 import ./checker
 import ./decimals
-import ./group
+import ./group { Sum }
 import ./line_breaks
 import ./periods
 import ./problems { InputFile }
@@ -70,34 +70,39 @@ fn print_errors(messages: [Text]) {
   for message in messages { io.print_error(message) }
 }
 
-fn print_warnings(model: checker.Model, summed: [Text], formulas: InputFile) {
+fn names_in(sum: Sum?) -> [Text] {
+  if sum is some(its) { its.names } else { [] }
+}
+
+fn print_warnings(model: checker.Model, sum: Sum?, formulas: InputFile) {
   // Each warning that's due is printed once, in the file's order, and nothing else is.
-  spec due = usage.due(model.definitions, summed, model.definitions.size)
+  spec due = usage.due(model.definitions, names_in(sum), model.definitions.size)
   claim io.print_error.calls.size == due.size
   claim before io.print_error(text) {
     due.get(io.print_error.calls.size) is some(next) and text == next.describe(formulas, :warning)
   }
 
-  for warning in usage.warnings(model.definitions, model.uses, summed) {
+  for warning in usage.warnings(model.definitions, model.uses, names_in(sum)) {
     io.print_error(warning.describe(formulas, :warning))
   }
 }
 
-fn print_report(model: checker.Model, series: Series?, should_explain: Bool) {
+fn print_report(model: checker.Model, series: Series?, sum: Sum?, should_explain: Bool) {
   claim if succeeds and series is none {
-    io.printed() is some(printed) and printed.starts_with(report.summary(model))
+    io.printed() is some(printed) and printed.starts_with(report.summary(model, sum))
   }
 
   claim if succeeds and series is some(table) {
-    io.printed() is some(printed) and printed.starts_with(report.summary_by_period(model, table))
+    io.printed() is some(printed)
+      and printed.starts_with(report.summary_by_period(model, table, sum))
   }
 
   io.with_stdout(print => {
     print(
       if series is some(table) {
-        report.summary_by_period(model, table)
+        report.summary_by_period(model, table, sum)
       } else {
-        report.summary(model)
+        report.summary(model, sum)
       }
     )
     if should_explain {
@@ -126,7 +131,7 @@ fn main() -> u8 {
   // No balance is printed unless the whole file has passed its checks, and so has any table.
   claim before io.with_stdout(_) { checker.check returned _ }
   claim every periods.check failed _ { print_report never called }
-  claim before print_report(_, series, _) {
+  claim before print_report(_, series, _, _) {
     if series is none {
       checker.check(has_table: false) returned _
     } else {
@@ -138,11 +143,11 @@ fn main() -> u8 {
 
   // A file that's accepted is reported on, unless its sum or its table is refused.
   claim after checker.check(_, _, _) returned _ {
-    print_report called or group.members failed _ or periods.check failed _
+    print_report called or group.add_sum failed _ or periods.check failed _
   }
 
   // A report comes after its file's warnings, and they only come with a report.
-  claim before print_report(model, _, _) {
+  claim before print_report(model, _, _, _) {
     print_warnings.calls.size == 1
       and last print_warnings(warned, _, _) returned _
       and warned.definitions == model.definitions
@@ -159,7 +164,7 @@ fn main() -> u8 {
   }
 
   // A sum that's refused is a wrong command line, and the table's cells aren't looked at.
-  claim every group.members failed _ {
+  claim every group.add_sum failed _ {
     result == wrong_command_line and print_report never called and periods.check never called
   }
 
@@ -182,15 +187,12 @@ fn main() -> u8 {
     return invalid_file
   }
 
-  var summed = List<Text>()
+  var sum: Sum? = none
   if options.sum is some(listed) {
-    summed = group.split(listed)
-    members = group.members(summed, model.balances) catch refusal {
+    sum = group.add_sum(edit model, group.split(listed)) catch refusal {
       print_errors(describe(refusal, formulas))
       return wrong_command_line
     }
-
-    model.set_sum(members)
   }
 
   var series: Series? = none
@@ -203,8 +205,8 @@ fn main() -> u8 {
 
   // The warnings come first, since a reader that leaves partway through the report ends the
   // program.
-  print_warnings(model, summed, formulas)
-  print_report(model, series, options.explain) catch e {
+  print_warnings(model, sum, formulas)
+  print_report(model, series, sum, options.explain) catch e {
     return io.report(output_lost, "waterbalance: the report is incomplete: {e}")
   }
 

@@ -3,6 +3,7 @@ import unicode
 import ./checker { Balance, Model }
 import ./decimals
 import ./estimate { Estimate, Verdict, squared_contribution }
+import ./group
 import ./network { Measurements, NodeId, Term }
 import ./ratio { Ratio }
 import ./series { Series }
@@ -32,13 +33,15 @@ spec fn is_true_row(cells: [Text], model: Model, balance: Balance, measured: Mea
 }
 
 // A table with a row for each balance and any sum, and a count of the balances' losses.
-pub fn summary(model: Model) -> Text {
+pub fn summary(model: Model, sum: group.Sum? = none) -> Text {
   claim before unicode.format_table(cells, _) {
-    cells.size == model.balances.size + (if model.sum is none { 1 } else { 2 })
+    cells.size == model.balances.size + (if sum is none { 1 } else { 2 })
       and (every at, balance in model.balances {
         is_true_row(cells[at + 1], model, balance, model.typed)
       })
-      and if model.sum is some(sum) { is_true_row(cells[cells.size - 1], model, sum, model.typed) }
+      and if sum?.balance is some(summed) {
+        is_true_row(cells[cells.size - 1], model, summed, model.typed)
+      }
   }
 
   claim last unicode.format_table returned laid_out and result.starts_with(laid_out)
@@ -58,7 +61,9 @@ pub fn summary(model: Model) -> Text {
     rows.push(cells)
   }
 
-  if model.sum is some(sum) { rows.push(row(model, sum, model.terms(sum), model.typed).0) }
+  if sum?.balance is some(summed) {
+    rows.push(row(model, summed, model.terms(summed), model.typed).0)
+  }
 
   table = unicode.format_table(rows, [:left, :right, :right, :right])
   "{table}\n{last_line(model, count_of_losses(model, losses))}\n"
@@ -104,13 +109,13 @@ spec fn lists_balances(rows: [List<Text>], count: Int, model: Model, series: Ser
 
 // A table in which each balance, and any sum, has a row for each period and an overall one. It ends
 // with counts of the balances' losses.
-pub fn summary_by_period(model: Model, series: Series) -> Text {
+pub fn summary_by_period(model: Model, series: Series, sum: group.Sum? = none) -> Text {
   claim before unicode.format_table(cells, _) {
-    if model.sum is some(sum) {
+    if sum?.balance is some(summed) {
       start = cells.size - series.periods.size - 1
       start >= 0
         and lists_balances(cells[..start], model.balances.size, model, series)
-        and are_rows_of(cells[start..], model, sum, series)
+        and are_rows_of(cells[start..], model, summed, series)
     } else {
       lists_balances(cells, model.balances.size, model, series)
     }
@@ -129,7 +134,7 @@ pub fn summary_by_period(model: Model, series: Series) -> Text {
     losses.overall += its_losses.overall
   }
 
-  if model.sum is some(sum) { rows.append(rows_by_period(model, sum, series).0) }
+  if sum?.balance is some(summed) { rows.append(rows_by_period(model, summed, series).0) }
 
   table = unicode.format_table(rows, [:left, :left, :right, :right, :right])
   by_period = "{losses.by_period} of {model.balances.size * series.periods.size} by period"

@@ -1,7 +1,6 @@
 // Compares the report on generated files with two models, which call none of the program's code.
 import random { Rng }
 import ./drawn { Definition, File, Number, Water, number }
-import ./group
 import ./periods
 import ./tables { Table }
 
@@ -292,9 +291,14 @@ test "repeating one period's readings never changes the verdict" (seed: u64) {
 
 // ## A sum of balances
 
-fn with_sum(take model: Model, names: [Text]) -> Model {
-  model.set_sum(group.members(names, model.balances))
-  model
+fn with_sum(take model: Model, names: [Text]) -> (Model, group.Sum?) {
+  sum = group.add_sum(edit model, names)
+  (model, sum)
+}
+
+fn summary_with_sum(model: Model, names: [Text]) -> Text {
+  (extended, sum) = with_sum(model, names)
+  summary(extended, sum)
 }
 
 // A wider figure in the sum's row moves the columns, so reports are compared by their words.
@@ -307,8 +311,8 @@ test "a drawn sum's row is exact, and nothing else changes" (seed: u64) {
   file = File.draw(edit rng)
   (names, sum) = file.draw_group(edit rng)
   model = checker.check(file.write(edit rng))
-  printed = summary(with_sum(model, names))
-  expect summary(with_sum(model, names.reversed())) == printed
+  printed = summary_with_sum(model, names)
+  expect summary_with_sum(model, names.reversed()) == printed
 
   var lines = words_by_line(printed)
   sum_row = lines.remove(1 + file.balances().size)
@@ -326,8 +330,10 @@ test "a drawn sum has the rows by period that a balance would, and nothing else 
   model = checker.check(formulas, has_table: true)
   written_out = checker.check("{formulas}\nbalance written = {sum.body}", has_table: true)
 
-  [plain, summed, expected] = [model, with_sum(model, names), written_out].map(each => {
-    words_by_line(summary_by_period(each, Series(periods.check(readings, each.network.nodes))))
+  cases: List<(Model, group.Sum?)> = [(model, none), with_sum(model, names), (written_out, none)]
+  [plain, summed, expected] = cases.map(((each, its_sum)) => {
+    series = Series(periods.check(readings, each.network.nodes))
+    words_by_line(summary_by_period(each, series, its_sum))
   }) else panic("there are three reports")
 
   (start, end) = (plain.size - 2, expected.size - 2)

@@ -132,10 +132,11 @@ test "a drawn file gets just the warnings that are due, in order, and its usual 
       statements = file.statements(edit rng)
       var model = checker.check(statements.join("\n"), has_table: has_table)
       var arguments = Text(if has_table { "-r days.csv" } else { "" }), summed = List<Text>()
+      var sum: group.Sum? = none
       if has_sum {
         summed = file.draw_group(edit rng).0
         arguments += " -s {summed.join(",")}"
-        model.set_sum(group.members(summed, model.balances))
+        sum = group.add_sum(edit model, summed)
       }
 
       outcome = run_command(arguments, input: statements.join("\n"))
@@ -145,9 +146,10 @@ test "a drawn file gets just the warnings that are due, in order, and its usual 
         report.summary_by_period(
           model,
           Series(periods.check(table.write(edit rng), model.network.nodes)),
+          sum,
         )
       } else {
-        report.summary(model)
+        report.summary(model, sum)
       }
 
       expect (outcome.exit_code, outcome.stdout) == (0, usual)
