@@ -1,9 +1,8 @@
 // Turns a file into a model that can be reported on, or else finds what's wrong with it.
-import ./estimate { Estimate, Verdict }
-import ./fraction { Fraction }
 import ./meaning { Scope }
+import ./model { Balance, Known, Model }
 import ./names
-import ./network { Measurements, Network, Node, NodeId, Term }
+import ./network { Network, NodeId }
 import ./parser
 import ./problems { Problem, Problems, Span, start_of_file }
 import ./quantities { Quantity, are_in }
@@ -11,95 +10,6 @@ import ./ratio { Ratio }
 import ./syntax { Definition, Script, Step, have_distinct_names }
 
 part proofs/checker
-
-// What each name stands for.
-type Known = Map<Text, Quantity>
-
-pub data Balance { name: Text, quantity: Quantity }
-
-// Only `check` makes one, so a file that has a problem can't be reported on.
-pub type Model {
-  pub readonly definitions: List<Definition>,
-  // for each definition, the positions of those that it mentions
-  pub readonly uses: List<List<Size>>,
-  pub readonly network: Network,
-  known: ProofOnly<Known>,
-  pub readonly typed: Measurements,
-  pub readonly balances: List<Balance>,
-  pub readonly multiple: Ratio,
-}
-  claim have_distinct_names(@definitions) and names.are_uses(@definitions, @uses)
-  claim has_typed_readings(@network.nodes, @typed)
-  claim every balance in @balances { balance.quantity.node < @network.nodes.size }
-
-// Adds a formula that the file doesn't have, for the sum of two nodes, and returns its node.
-pub fn Model.add_formula(edit self, left: NodeId, right: NodeId) -> NodeId {
-  proved require left < @network.nodes.size and right < @network.nodes.size
-  claim @network.only_adds_formulas(old @network)
-    and @network.nodes.get(result) == :sum(left, right)
-
-  @network.add(:sum(left, right))
-}
-
-// One term for each meter that the balance mentions, in no particular order.
-pub fn Model.terms(self, balance: Balance) -> Map<NodeId, Term> {
-  @network.reduce(balance.quantity.node)
-}
-
-pub spec fn Model.true_value(self, balance: Balance, measured: Measurements) -> Fraction {
-  estimate.true_value(@network, measured, balance.quantity.node)
-}
-
-pub spec fn Model.true_variance(self, balance: Balance, measured: Measurements) -> Fraction {
-  estimate.true_variance(@network, measured, balance.quantity.node)
-}
-
-pub spec fn Model.true_verdict(self, balance: Balance, measured: Measurements) -> Verdict {
-  estimate.verdict_for(@network, measured, balance.quantity.node, @multiple)
-}
-
-// Adds up a balance's meters and judges it. `terms` can be kept from one period to the next.
-pub fn Model.assess(
-  self,
-  balance: Balance,
-  terms: Map<NodeId, Term>,
-  measured: Measurements,
-) -> (Estimate, Verdict) {
-  proved require @network.reduces_to(balance.quantity.node, terms)
-
-  spec value = @true_value(balance, measured)
-  spec variance = @true_variance(balance, measured)
-  claim result.0.value.exact().equals(value) and result.0.variance.exact().equals(variance)
-  claim result.1 == @true_verdict(balance, measured)
-
-  sum = Estimate.of(terms, measured)
-  proof estimate.counting_every_meter(@network, measured, balance.quantity.node, terms, sum)
-  proof estimate.same_verdict(sum, value, variance, @multiple)
-  verdict = sum.verdict(@multiple)
-  (sum, verdict)
-}
-
-// Whether `measured` has each typed meter's reading, with the uncertainty for it.
-pub spec fn has_typed_readings(nodes: [Node], measured: Measurements) -> Bool {
-  every id, node in nodes {
-    if node is :meter(meter) and meter.source is :typed(reading) {
-      measured.get(id) is some(measurement) and meter.measures(reading, measurement)
-    }
-  }
-}
-
-fn measure_typed(nodes: [Node]) -> Measurements {
-  claim has_typed_readings(nodes, result)
-
-  var measured: Measurements = Map()
-  for id, node in nodes {
-    if node is :meter(meter) and meter.source is :typed(reading) {
-      measured[id] = meter.measure(reading)
-    }
-  }
-
-  measured
-}
 
 // Whether the name stands for just what its definition says. A formula with mismatched units or an
 // unknown name stands for nothing, and nor does a meter with no reading.
@@ -181,19 +91,14 @@ pub fn check(source: Str, take chosen_multiple: Ratio? = none, has_table: Bool =
   }
 
   proof all_built(script, network, known)
-  typed = measure_typed(network.nodes)
-  Model {
-    definitions: script.definitions,
-    uses: links.uses,
+  Model(
+    script.definitions,
+    links.uses,
     network,
-    known: proof_only(known),
-    typed,
-    balances: balances.map(balance => Balance {
-      name: balance.name,
-      quantity: known[balance.name],
-    }),
-    multiple: multiple else panic("a missing threshold is a problem"),
-  }
+    proof_only(known),
+    balances.map(balance => Balance { name: balance.name, quantity: known[balance.name] }),
+    multiple else panic("a missing threshold is a problem"),
+  )
 }
 
 // Where a definition's reading is missing, if it is.

@@ -1,8 +1,8 @@
 // `--sum`: finds the group of balances that it names and adds them up, or else says what's wrong.
 import unicode
-import ./checker { Balance, Model }
 import ./estimate
 import ./fraction { Fraction, total }
+import ./model { Balance, Model }
 import ./network { Measurements, Network, NodeId }
 import ./problems { Problem }
 import ./quantities { Quantity }

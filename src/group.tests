@@ -1,3 +1,5 @@
+import ./checker
+
 const file = """
   threshold 2
   meter a = 1 m3 ± 1%

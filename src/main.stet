@@ -7,6 +7,7 @@ import ./checker
 import ./decimals
 import ./group { Sum }
 import ./line_breaks
+import ./model { Model }
 import ./periods
 import ./problems { InputFile }
 import ./ratio { Ratio }
@@ -74,7 +75,7 @@ fn names_in(sum: Sum?) -> [Text] {
   if sum is some(its) { its.names } else { [] }
 }
 
-fn print_warnings(model: checker.Model, sum: Sum?, formulas: InputFile) {
+fn print_warnings(model: Model, sum: Sum?, formulas: InputFile) {
   // Each warning that's due is printed once, in the file's order, and nothing else is.
   spec due = usage.due(model.definitions, names_in(sum), model.definitions.size)
   claim io.print_error.calls.size == due.size
@@ -87,7 +88,7 @@ fn print_warnings(model: checker.Model, sum: Sum?, formulas: InputFile) {
   }
 }
 
-fn print_report(model: checker.Model, series: Series?, sum: Sum?, should_explain: Bool) {
+fn print_report(model: Model, series: Series?, sum: Sum?, should_explain: Bool) {
   claim if succeeds and series is none {
     io.printed() is some(printed) and printed.starts_with(report.summary(model, sum))
   }

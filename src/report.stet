@@ -1,9 +1,9 @@
 // Lays out the report on a model's balances.
 import unicode
-import ./checker { Balance, Model }
 import ./decimals
 import ./estimate { Estimate, Verdict, squared_contribution }
 import ./group
+import ./model { Balance, Model }
 import ./network { Measurements, NodeId, Term }
 import ./ratio { Ratio }
 import ./series { Series }

@@ -1,5 +1,6 @@
 // Compares the report on generated files with two models, which call none of the program's code.
 import random { Rng }
+import ./checker
 import ./drawn { Definition, File, Number, Water, number }
 import ./periods
 import ./tables { Table }

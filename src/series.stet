@@ -1,8 +1,8 @@
 // A table's periods, and what each meter measured over all of them.
-import ./checker { Balance, Model }
 import ./estimate { is_scaled, reading_of, uncertainty_of }
 import ./fraction { Fraction, total, whole }
 import ./meters { Measurement }
+import ./model { Balance, Model }
 import ./network { Measurements, NodeId }
 import ./periods { Period }
 import ./ratio { Ratio }
