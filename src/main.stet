@@ -3,16 +3,15 @@
 import cli
 import io
 import printf
+import ./analysis { Analysis }
 import ./checker
 import ./decimals
-import ./group { Sum }
+import ./group
 import ./line_breaks
-import ./model { Model }
 import ./periods
-import ./problems { InputFile }
+import ./problems { InputFile, Problem, Severity }
 import ./ratio { Ratio }
 import ./report
-import ./series { Series }
 import ./usage
 
 // Computes water balances from uncertain meter readings, and flags significant losses.
@@ -67,73 +66,81 @@ fn read_table(file: cli.File?) -> InputFile? {
   decode(given.text(), io.read(given.path()))
 }
 
-fn print_errors(messages: [Text]) {
-  for message in messages { io.print_error(message) }
+// There may be very many, so each is printed as soon as it's worded.
+fn print_problems(problems: [Problem], file: InputFile, severity: Severity) {
+  for problem in problems { io.print_error(problem.describe(file, severity)) }
 }
 
-fn names_in(sum: Sum?) -> [Text] {
-  if sum is some(its) { its.names } else { [] }
+// Says why there's no report, and returns the exit code.
+fn refuse(refusal: analysis.Refusal, formulas: InputFile, table: InputFile?) -> u8 {
+  match refusal {
+    :invalid_files(in_formulas, in_table) => {
+      print_problems(in_formulas.list, formulas, :error)
+      if table is some(file) { print_problems(in_table.list, file, :error) }
+      invalid_file
+    }
+    :wrong_sum(:mismatch(problem)) => {
+      print_problems([problem], formulas, :error)
+      wrong_command_line
+    }
+    :wrong_sum(:wrong_names(messages)) => {
+      for message in messages {
+        io.print_error("waterbalance: --sum: {printf.replace_control_chars(message)}")
+      }
+
+      wrong_command_line
+    }
+  }
 }
 
-fn print_warnings(model: Model, sum: Sum?, formulas: InputFile) {
+fn print_warnings(checked: Analysis, formulas: InputFile) {
   // Each warning that's due is printed once, in the file's order, and nothing else is.
-  spec due = usage.due(model.definitions, names_in(sum), model.definitions.size)
+  spec definitions = checked.model.definitions
+  spec due = usage.due(definitions, checked.sum?.names else [], definitions.size)
   claim io.print_error.calls.size == due.size
   claim before io.print_error(text) {
     due.get(io.print_error.calls.size) is some(next) and text == next.describe(formulas, :warning)
   }
 
-  for warning in usage.warnings(model.definitions, model.uses, names_in(sum)) {
-    io.print_error(warning.describe(formulas, :warning))
-  }
+  model = checked.model
+  warnings = usage.warnings(model.definitions, model.uses, checked.sum?.names else [])
+  print_problems(warnings, formulas, :warning)
 }
 
-fn print_report(model: Model, series: Series?, sum: Sum?, should_explain: Bool) {
-  claim if succeeds and series is none {
-    io.printed() is some(printed) and printed.starts_with(report.summary(model, sum))
-  }
-
-  claim if succeeds and series is some(table) {
+fn print_report(checked: Analysis, should_explain: Bool) {
+  claim if succeeds and checked.series is none {
     io.printed() is some(printed)
-      and printed.starts_with(report.summary_by_period(model, table, sum))
+      and printed.starts_with(report.summary(checked.model, checked.sum))
   }
 
+  claim if succeeds and checked.series is some(series) {
+    io.printed() is some(printed)
+      and printed.starts_with(report.summary_by_period(checked.model, series, checked.sum))
+  }
+
+  model = checked.model
   io.with_stdout(print => {
     print(
-      if series is some(table) {
-        report.summary_by_period(model, table, sum)
+      if checked.series is some(series) {
+        report.summary_by_period(model, series, checked.sum)
       } else {
-        report.summary(model, sum)
+        report.summary(model, checked.sum)
       }
     )
     if should_explain {
       for balance in model.balances {
-        measured = if series is some(table) {
-          table.overall(balance.quantity.unit)
-        } else {
-          model.typed
-        }
-
-        print(report.explanation(model, balance, measured))
+        print(report.explanation(model, balance, checked.overall(balance.quantity.unit)))
       }
     }
   })
-}
-
-fn describe(refusal: group.Refusal, formulas: InputFile) -> List<Text> {
-  match refusal {
-    :wrong_names(messages) =>
-      messages.map(message => "waterbalance: --sum: {printf.replace_control_chars(message)}")
-    :mismatch(problem) => [problem.describe(formulas)]
-  }
 }
 
 fn main() -> u8 {
   // No balance is printed unless the whole file has passed its checks, and so has any table.
   claim before io.with_stdout(_) { checker.check returned _ }
   claim every periods.check failed _ { print_report never called }
-  claim before print_report(_, series, _, _) {
-    if series is none {
+  claim before print_report(checked, _) {
+    if checked.series is none {
       checker.check(has_table: false) returned _
     } else {
       periods.check returned _
@@ -148,13 +155,13 @@ fn main() -> u8 {
   }
 
   // A report comes after its file's warnings, and they only come with a report.
-  claim before print_report(model, _, _, _) {
+  claim before print_report(checked, _) {
     print_warnings.calls.size == 1
-      and last print_warnings(warned, _, _) returned _
-      and warned.definitions == model.definitions
+      and last print_warnings(warned, _) returned _
+      and warned.model.definitions == checked.model.definitions
   }
 
-  claim after print_warnings(_, _, _) returned _ { print_report called }
+  claim after print_warnings(_, _) returned _ { print_report called }
 
   // Whatever the warnings are, a report that's written in full exits with 0.
   claim every print_report returned _ { result == 0 }
@@ -179,35 +186,14 @@ fn main() -> u8 {
     return io.report(unreadable_file, "waterbalance: {e}")
   }
 
-  var model = checker.check(
-    formulas.text,
-    options.threshold?.ratio,
-    has_table: table is not none,
-  ) catch problems {
-    print_errors(problems.describe(formulas))
-    return invalid_file
-  }
-
-  var sum: Sum? = none
-  if options.sum is some(listed) {
-    sum = group.add_sum(edit model, group.split(listed)) catch refusal {
-      print_errors(describe(refusal, formulas))
-      return wrong_command_line
-    }
-  }
-
-  var series: Series? = none
-  if table is some(file) {
-    series = Series(periods.check(file.text, model.network.nodes)) catch refusal {
-      print_errors(refusal.in_formulas.describe(formulas) + refusal.in_table.describe(file))
-      return invalid_file
-    }
+  checked = analysis.check(formulas, table, options.threshold?.ratio, options.sum) catch refusal {
+    return refuse(refusal, formulas, table)
   }
 
   // The warnings come first, since a reader that leaves partway through the report ends the
   // program.
-  print_warnings(model, sum, formulas)
-  print_report(model, series, sum, options.explain) catch e {
+  print_warnings(checked, formulas)
+  print_report(checked, options.explain) catch e {
     return io.report(output_lost, "waterbalance: the report is incomplete: {e}")
   }
 

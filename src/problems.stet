@@ -40,10 +40,6 @@ pub fn Problems.new(take list: List<Problem>) -> Problems {
   Problems { list }
 }
 
-pub fn Problems.describe(self, file: InputFile) -> List<Text> {
-  @list.map(problem => problem.describe(file))
-}
-
 // A generated file may have one enormous line, so an excerpt has only this much on each side.
 const context_bytes = 100
 
