@@ -14,17 +14,12 @@ pub const start_of_file = Span { start: 0, end: 0, line: 1, column: 1 }
 // The span of `source[start..end]`, which doesn't begin before this one. Counting on from the last
 // span, and not from the top, takes one pass for a whole file.
 pub fn Span.later(self, source: Str, start: Size, end: Size) -> Span {
-  var line = @line, column = @column
-  for c in source[@start..start].chars {
-    if c == '\n' {
-      line += 1
-      column = 1
-    } else {
-      column += 1
-    }
+  passed = source[@start..start]
+  if passed.cut_last('\n') is (above, some(rest)) {
+    Span { start, end, line: @line + above.count("\n") + 1, column: rest.char_count() + 1 }
+  } else {
+    Span { start, end, line: @line, column: @column + passed.char_count() }
   }
-
-  Span { start, end, line, column }
 }
 
 pub data Problem { span: Span, message: Text }
