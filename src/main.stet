@@ -68,6 +68,8 @@ fn read_table(file: cli.File?) -> InputFile? {
 
 // There may be very many, so each is printed as soon as it's worded.
 fn print_problems(problems: [Problem], file: InputFile, severity: Severity) {
+  claim io.print_error.calls.size == problems.size
+
   for problem in problems { io.print_error(problem.describe(file, severity)) }
 }
 
