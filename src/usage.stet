@@ -74,6 +74,7 @@ pub fn warnings(definitions: [Definition], uses: [List<Size>], summed: [Text]) -
 
   var found = List<Problem>()
   for at, definition in definitions {
+    // The warnings so far are those that are due for the definitions so far.
     invariant found == due(definitions, summed, at)
 
     if definition.body is :meter(_) and user[at] is none { found.push(unused(definition)) }

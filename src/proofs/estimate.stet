@@ -71,10 +71,12 @@ proof fn adding_a_term(
 
   claim after.is_sum(terms, measured, ids)
 
-  // Each of the two totals gains its last part.
+  // The value gains its last part.
   waters = ids.map(id => water_of(terms, measured, id))
-  squares = ids.map(id => square_of(terms, measured, id))
   fraction.adding_a_part(waters, before.value.exact(), water.exact(), after.value.exact())
+
+  // So does the variance.
+  squares = ids.map(id => square_of(terms, measured, id))
   fraction.adding_a_part(squares, before.variance.exact(), square.exact(), after.variance.exact())
 }
 
