@@ -60,6 +60,7 @@
   quotes. Any other quote is broken quoting, even in an ignored column. One that isn't closed on its
   line spoils the cell only as far as the next comma.
 - A row of nothing but commas isn't a blank line, and a table has no comments.
+- U+2028 and the other refused line breaks are errors even in an ignored column.
 - A cell starts just after its comma, before any spaces. A row that's too long is blamed at its first
   extra cell, and one that's too short at its end. Only its date is checked until that's mended.
 

@@ -271,13 +271,13 @@ and stop before the figures are rounded.
 - **Formulas mean what they say.** At any depth, each operation gives every meter the right net
   coefficient, and the result the right unit, as src/meaning.stet defines them. A decimal's digits
   become exactly that number.
-- **Each meter counts once.** A balance's value is the sum of net coefficient × reading, and its
-  squared uncertainty is the sum of (net coefficient × uncertainty)². A meter that cancels adds
-  nothing to either.
+- **Each meter counts once.** Before rounding, a balance's value is the sum of net coefficient ×
+  reading, and its squared uncertainty is the sum of (net coefficient × uncertainty)². A meter that
+  cancels adds nothing to either.
 - **The verdicts are right.** A row says `LOSS` exactly when its value, before rounding, exceeds your
   multiple of its uncertainty. Each balance has one row, in the file's order, with its name and unit.
   With a table, it has one for each period, in order, and then its `total` or `mean`.
-- **An accepted table has no gap.** Every dated row is a period, apart from one that opens the
+- **An accepted table has every reading.** Each dated row is a period, apart from one that opens the
   registers, and each is later than the last. In each period, every meter has its typed reading, the
   number in its column, or a register's rise, which isn't negative. That gets the uncertainty that it
   would if it were typed, and the period's rows follow the same rules as any others.
@@ -299,9 +299,10 @@ and stop before the figures are rounded.
   more of those in a sum include, and nothing else does. They're printed in the file's order, before
   every report, and only if the report is then attempted. A report that's written in full exits
   with 0.
-- **Lines don't run together.** Outside parentheses, nothing after a blank or comment-only line joins
-  the statement above. A table has one row for each line that isn't blank, and no cell holds a line
-  end.
+- **Outside parentheses, a blank or comment-only line ends a statement.** Nothing after it joins the
+  statement above.
+- **A table's lines stay apart.** It has one row for each line that isn't blank, and no cell holds a
+  line end.
 
 Two more things are checked on every call, and the program crashes if one is false. The first is that
 every definition was worked out, and just once. With that check, it's proved that a circular
